@@ -1,0 +1,82 @@
+// Hailstones in the air. Every dot of hail in the picture is one of these, and a roof only ever
+// gains a stone by being in its way.
+import ./cabin { Cabin, Source, half_width }
+import ./lines { px }
+
+const gravity = 22
+pub const falling_speed = 800
+
+pub const cloud_depth = -110 * px
+pub const ground_depth = 540 * px
+
+// A roof catches the stones that are up to this far below it. That's more than a stone can fall and
+// a roof can rise in one tick, so none slips through.
+const catching_reach = 16 * px
+
+pub data Stone {
+  x: Int,
+  depth: Int,
+  drift: Int = 0,
+  fall: Int = falling_speed,
+  source: Source = :sky,
+}
+
+pub fn Stone.moved(self) -> Stone {
+  claim if @fall >= 0 {
+    @depth < result.depth <= @depth + falling_speed and result.fall > 0
+  }
+
+  fall = min(@fall + gravity, falling_speed)
+  Stone { ..self, x: @x + @drift, depth: @depth + fall, fall }
+}
+
+// A stone that has just slid off the low edge of a cabin's roof. It keeps the cabin's speed, so a
+// lean aims it at whoever is just ahead or just behind.
+pub fn spilled_from(cabin: Cabin, tick: Int) -> Stone {
+  claim result.depth >= cabin.roof_depth() + catching_reach and result.fall >= 0
+  claim result.source == :roof(cabin.line)
+
+  side = if cabin.swing.tilt > 0 { 1 } else { -1 }
+  Stone {
+    x: cabin.x + side * half_width,
+    depth: cabin.roof_depth() + catching_reach,
+    drift: cabin.speed + side * (40 + scatter(tick, Int(cabin.line), 260)),
+    fall: scatter(tick, 7, 80),
+    source: :roof(cabin.line),
+  }
+}
+
+pub fn Stone.lands_on(self, cabin: Cabin) -> Bool {
+  cabin.x - half_width <= @x <= cabin.x + half_width
+    and 0 <= @depth - cabin.roof_depth() < catching_reach
+    and cabin.has_room()
+}
+
+// Puts the stone on the first roof that's in its way, and returns that cabin's position in the
+// list.
+pub fn Stone.land(self, edit cabins: List<Cabin>) -> Int? {
+  claim (result is none) == (every cabin in old cabins { not @lands_on(cabin) })
+  claim cabins.size == old cabins.size
+  claim if result is some(at) {
+    0 <= at < cabins.size
+      and @lands_on((old cabins)[at])
+      and cabins[at].heap == (old cabins)[at].heap + [@source]
+      and cabins[at].depth() > (old cabins)[at].depth()
+  }
+
+  claim every at in 0..cabins.size { result == at or identical(cabins[at], (old cabins)[at]) }
+
+  at = try cabins.find_where(cabin => @lands_on(cabin))
+  cabins[at].receive(@source)
+  at
+}
+
+// A number below `limit` that looks random, but is always the same for the same `a` and `b`.
+pub fn scatter(a: Int, b: Int, limit: Int) -> Int {
+  require limit > 0
+  claim 0 <= result < limit
+
+  var mixed = u32.wrap(a) *% 0x9e3779b1 +% u32.wrap(b) *% 0x85ebca6b
+  mixed = (mixed ^ (mixed >> 15)) *% 0x2c1b3c6d
+  Int(mixed ^ (mixed >> 13)) % limit
+}
