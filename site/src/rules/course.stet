@@ -1,0 +1,46 @@
+// A course is a row of legs from El Alto to the bottom station.
+import ./cabin { Cabin }
+import ./leg { Layout, Leg, Severity }
+import ./lines { px, span }
+import ./obstacle { Loads, Obstacle }
+
+// The clear run from the last pylon to the finish.
+const home_straight = 500 * px
+
+pub type Course { pub readonly legs: List<Leg> = [] }
+  claim every i in 0..@legs.size { @legs[i].start == i * span }
+
+pub fn Course.new() -> Course { Course {} }
+
+pub fn Course.add(edit self, layout: Layout, severity: Severity) {
+  @legs.push(Leg(@legs.size * span, layout, severity))
+}
+
+pub fn Course.finish(self) -> Int { @legs.size * span + home_straight }
+
+pub fn Course.leg_at(self, x: Int) -> read Leg? { @legs.get(x.floor_div(span)) }
+
+// The obstacle that the cabin is touching.
+pub fn Course.blocker(self, cabin: Cabin) -> Obstacle? {
+  leg = try @leg_at(cabin.x)
+  leg.obstacles.first_where(obstacle => obstacle.blocks(cabin))
+}
+
+// The next obstacle, and the loads that get a cabin past it and whatever stands under it.
+pub data Outlook { obstacle: Obstacle, loads: Loads }
+
+pub fn Course.outlook(self, cabin: Cabin) -> Outlook? {
+  for leg in @legs {
+    next = leg.obstacles.first_where(obstacle => obstacle.exit() >= cabin.x) else continue
+    var loads = Loads {}
+    for obstacle in leg.obstacles {
+      if next.from <= obstacle.from <= next.to() {
+        loads = loads.shared_with(obstacle.safe_loads(cabin.line))
+      }
+    }
+
+    return Outlook { obstacle: next, loads }
+  }
+
+  none
+}
