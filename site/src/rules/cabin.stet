@@ -48,6 +48,8 @@ pub fn Cabin.new(line: Line, x: Int) -> Cabin { Cabin { line, x } }
 
 pub fn Cabin.load(self) -> Int { @heap.size }
 
+pub spec fn carried(cabins: [Cabin]) -> Int { cabins.sum(cabin => cabin.heap.size) }
+
 pub fn Cabin.sag(self) -> Int { @load() * sag_per_stone }
 
 // The depth at which the cabin grips its cable.
@@ -95,6 +97,8 @@ pub fn Cabin.travel(edit self, pace: Pace, is_scraping: Bool) {
   @speed = wanted.clamp(@speed - braking, @speed + acceleration)
   @x += @speed
 }
+
+pub fn Cabin.park(edit self) { @speed = 0 }
 
 pub fn Cabin.bump(edit self) {
   // A bump costs time and dignity. It takes no hail and no ground.

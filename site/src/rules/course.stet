@@ -1,8 +1,9 @@
 // A course is a row of legs from El Alto to the bottom station.
 import ./cabin { Cabin }
+import ./hail { Stone }
 import ./leg { Layout, Leg, Severity }
 import ./lines { px, span }
-import ./obstacle { Loads, Obstacle }
+import ./obstacle { Kind, Loads, Obstacle }
 
 // The clear run from the last pylon to the finish.
 const home_straight = 500 * px
@@ -24,6 +25,15 @@ pub fn Course.leg_at(self, x: Int) -> read Leg? { @legs.get(x.floor_div(span)) }
 pub fn Course.blocker(self, cabin: Cabin) -> Obstacle? {
   leg = try @leg_at(cabin.x)
   leg.obstacles.first_where(obstacle => obstacle.blocks(cabin))
+}
+
+// The tank, stage or pitch that a stone has come down on. That's about a person's height below the
+// top of the obstacle.
+pub fn Course.landing_place(self, stone: Stone) -> Kind? {
+  leg = try @leg_at(stone.x)
+  leg.obstacles.first_where(it => {
+    not it.kind.is_low and it.from <= stone.x <= it.to() and stone.depth > it.edge + 50 * px
+  })?.kind
 }
 
 // The next obstacle, and the loads that get a cabin past it and whatever stands under it.

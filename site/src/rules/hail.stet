@@ -1,6 +1,6 @@
 // Hailstones in the air. Every dot of hail in the picture is one of these, and a roof only ever
 // gains a stone by being in its way.
-import ./cabin { Cabin, Source, half_width }
+import ./cabin { Cabin, Source, carried, half_width }
 import ./lines { px }
 
 const gravity = 22
@@ -57,6 +57,7 @@ pub fn Stone.lands_on(self, cabin: Cabin) -> Bool {
 pub fn Stone.land(self, edit cabins: List<Cabin>) -> Int? {
   claim (result is none) == (every cabin in old cabins { not @lands_on(cabin) })
   claim cabins.size == old cabins.size
+  claim carried(cabins) == old carried(cabins) + (if result is none { 0 } else { 1 })
   claim if result is some(at) {
     0 <= at < cabins.size
       and @lands_on((old cabins)[at])

@@ -1,0 +1,151 @@
+// A race: four cabins, the hail in the air, and what happens in one tick.
+import ./cabin { Cabin, Controls, carried }
+import ./course { Course }
+import ./hail { Stone, ground_depth, spilled_from }
+import ./lines { Line, px }
+import ./obstacle { Kind, Obstacle }
+
+// Storms that are further than this from every cabin are out of sight, and aren't simulated.
+pub const storm_horizon = 2000 * px
+
+pub type Event =
+  | bumped(Line, Kind)
+  | cleared(Line, Kind)
+  | showered(from: Line, onto: Line)
+  | sprinkled(from: Line, onto: Kind)
+  | arrived(Line)
+
+pub data Arrival { line: Line, tick: Int }
+
+pub type Race {
+  pub readonly course: Course,
+  pub readonly cabins: List<Cabin>,
+  pub readonly stones: List<Stone> = [],
+  pub readonly tick: Int = 0,
+  pub readonly arrivals: List<Arrival> = [],
+  collisions: List<(Line, Obstacle)> = [],
+  hailed: Int = 0,
+  grounded: Int = 0,
+}
+  // Every stone that has left a cloud is on a roof, in the air or on the ground.
+  claim @hailed == carried(@cabins) + @stones.size + @grounded
+
+pub fn Race.new(take course: Course) -> Race {
+  Race { course, cabins: Line.all.map(line => Cabin(line, line.berth - 300 * px)) }
+}
+
+pub fn Race.cabin(self, line: Line) -> read Cabin { @cabins[Int(line)] }
+
+pub fn Race.arrival_tick(self, line: Line) -> Int? {
+  @arrivals.first_where(arrival => arrival.line == line)?.tick
+}
+
+pub fn Race.is_over(self) -> Bool { @arrivals.size == @cabins.size }
+
+// The lines from first to last.
+pub fn Race.standings(self) -> List<Line> {
+  still_racing = @cabins.filter(cabin => @arrival_tick(cabin.line) is none)
+  @arrivals.map(it => it.line) + still_racing.sorted_by(it => -it.x).map(it => it.line)
+}
+
+pub fn Race.place(self, line: Line) -> Int {
+  1 + (@standings().find(line) else panic("every line is in the race"))
+}
+
+// Plays one tick. `controls` has an item for each cabin.
+pub fn Race.step(edit self, controls: [Controls]) -> List<Event> {
+  var events = List<Event>()
+  @tick += 1
+  for at, wanted in controls {
+    @drive(at, wanted, edit events)
+    @rock(at, wanted)
+  }
+
+  @release_hail()
+  @let_hail_fall(edit events)
+  events
+}
+
+fn Race.drive(edit self, at: Int, controls: Controls, edit events: List<Event>) {
+  // Whatever a cabin runs into, no cabin loses any hail or any ground.
+  claim @cabins.size == old @cabins.size
+  claim every i, before in old @cabins {
+    @cabins[i].heap == before.heap and @cabins[i].x >= before.x
+  }
+
+  line = @cabins[at].line
+  if @arrival_tick(line) is not none {
+    // The winner rolls furthest along the platform, to leave room for the rest.
+    stop = @course.finish() + (520 - 100 * @place(line)) * px
+    roll_in(edit @cabins[at], stop)
+    return
+  }
+
+  blocker = @course.blocker(@cabins[at])
+  if blocker is some(obstacle) and not @collisions.has((line, obstacle)) {
+    @collisions.push((line, obstacle))
+    @cabins[at].bump()
+    events.push(:bumped(line, obstacle.kind))
+  }
+
+  from = @cabins[at].x
+  @cabins[at].travel(controls.pace, blocker is not none)
+  @note_progress(line, from, @cabins[at].x, edit events)
+}
+
+fn roll_in(edit cabin: Cabin, stop: Int) {
+  if cabin.x >= stop {
+    cabin.park()
+  } else {
+    cabin.travel(if stop - cabin.x > 40 * px { :cruise } else { :linger }, false)
+  }
+}
+
+fn Race.note_progress(edit self, line: Line, from: Int, to: Int, edit events: List<Event>) {
+  if @course.leg_at(from) is some(leg)
+      and leg.obstacles.first_where(it => from <= it.exit() < to) is some(obstacle)
+      and not @collisions.has((line, obstacle)) {
+    events.push(:cleared(line, obstacle.kind))
+  }
+
+  if to >= @course.finish() {
+    @arrivals.push(Arrival { line, tick: @tick })
+    events.push(:arrived(line))
+  }
+}
+
+fn Race.rock(edit self, at: Int, controls: Controls) {
+  // Whatever leaves a roof goes into the air.
+  claim carried(@cabins) + @stones.size == old (carried(@cabins) + @stones.size)
+
+  if @cabins[at].rock(controls.lean) { @stones.push(spilled_from(@cabins[at], @tick)) }
+}
+
+fn Race.release_hail(edit self) {
+  near =
+    @course.legs.filter(leg => @cabins.any(it => (it.x - leg.storm.from).abs() < storm_horizon))
+  fresh = near.flat_map(leg => leg.storm.stones_at(@tick))
+  @hailed += fresh.size
+  @stones.append(fresh)
+}
+
+fn Race.let_hail_fall(edit self, edit events: List<Event>) {
+  var falling = List<Stone>()
+  for i, before in @stones {
+    invariant @hailed == carried(@cabins) + @stones.size - i + falling.size + @grounded
+
+    stone = before.moved()
+    if stone.land(edit @cabins) is some(at) {
+      if stone.source is :roof(from) { events.push(:showered(from, @cabins[at].line)) }
+    } else if @course.landing_place(stone) is some(kind) {
+      @grounded += 1
+      if stone.source is :roof(from) { events.push(:sprinkled(from, kind)) }
+    } else if stone.depth >= ground_depth {
+      @grounded += 1
+    } else {
+      falling.push(stone)
+    }
+  }
+
+  @stones = falling
+}

@@ -1,0 +1,60 @@
+import ./helpers { loaded }
+import ./routes { Route }
+
+// Plays with the same controls for every cabin, and returns all that happened.
+fn play(edit race: Race, controls: Controls, ticks: Int) -> List<Event> {
+  var events = List<Event>()
+  for _ in 0..ticks { events.append(race.step([controls; 4])) }
+  events
+}
+
+// A race with no storms or obstacles. Each pair is a cabin's place in pixels, and its load.
+fn clear_day(places: [(Int, Int)]) -> Race {
+  cabins = Line.all.map(line => loaded(line, places[Int(line)].0 * px, places[Int(line)].1))
+  Race { course: Course(), cabins, hailed: cabins.sum(cabin => cabin.load()) }
+}
+
+test "a spill lands on the cabin below, which sinks by that much" {
+  // The green cable is 72 pixels lower, so with 45 stones it's below red with 60.
+  var race = clear_day([(0, 60), (-900, 0), (70, 45), (-700, 0)])
+  still = Controls { pace: :linger }
+  var events = List<Event>()
+  for _ in 0..40 {
+    events.append(race.step([Controls { ..still, lean: :forward }, still, still, still]))
+  }
+
+  landed = events.count(event => event == :showered(:red, :green))
+  expect landed >= 5
+  expect race.cabin(:green).sag() == (45 + landed) * 250
+  expect race.cabin(:green).heap.count(source => source == :roof(:red)) == landed
+  expect race.cabin(:red).load() + race.stones.size + landed == 60
+}
+
+test "a spill misses a cabin that's above, and reaches the ground" {
+  var race = clear_day([(0, 100), (70, 0), (-900, 0), (-700, 0)])
+  _ = play(edit race, Controls { pace: :linger, lean: :forward }, 60)
+  _ = play(edit race, Controls { pace: :linger }, 150)
+  expect race.cabin(:yellow).load() == 0 and race.stones.is_empty()
+  expect race.grounded > 20 and race.grounded + race.cabin(:red).load() == 100
+}
+
+test "a cabin that only hurries bumps each obstacle at most once, and still arrives" {
+  var race = Race(Route.commute.course(0))
+  events = play(edit race, Controls { pace: :hurry }, 3600)
+  expect race.is_over()
+  bumps = events.count(event => event is :bumped(:red, _))
+  expect bumps > 0 and bumps == race.cabin(:red).bumps
+  expect bumps + events.count(event => event is :cleared(:red, _)) == 7
+  expect events.count(event => event == :arrived(:red)) == 1
+}
+
+test "the standings go by distance, and then by the order of arrival" {
+  var race = clear_day([(100, 0), (300, 0), (0, 0), (200, 0)])
+  expect race.standings() == [:yellow, :blue, :red, :green]
+  _ = play(edit race, Controls {}, 600)
+  expect race.standings() == [:yellow, :blue, :red, :green] and race.place(:red) == 3
+  expect race.cabins.map(cabin => cabin.x / px) == [720, 920, 620, 820]
+
+  // Reaching 3.4 pixels a tick takes 48 ticks and 82.32 pixels, and the other 317.68 take 94.
+  expect race.arrival_tick(:red) == 142
+}
