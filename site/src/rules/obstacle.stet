@@ -29,6 +29,8 @@ pub fn Obstacle.blocks(self, cabin: Cabin) -> Bool {
 // The loads from `least` to `most`, with both included.
 pub data Loads { least: Int = 0, most: Int = capacity }
 
+pub fn Loads.has_ceiling(self) -> Bool { @most < capacity }
+
 pub fn Loads.shared_with(self, other: Loads) -> Loads {
   Loads { least: max(@least, other.least), most: min(@most, other.most) }
 }

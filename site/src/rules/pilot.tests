@@ -1,0 +1,48 @@
+import ./course { Course }
+import ./leg { Layout, Severity }
+import ./race { Event }
+import ./routes { Route }
+
+fn play_out(edit race: Race) -> List<Event> {
+  var events = List<Event>()
+  while not race.is_over() {
+    expect race.tick < 10_000
+    events.append(race.step(field(race, none)))
+  }
+
+  events
+}
+
+test "a careful driver gets round each route without a bump, and hail is traded both ways" {
+  var race = Race(each(Route.commute, Route.match_day, Route.gran_poder).course(0))
+  events = play_out(edit race)
+  expect race.cabin(:red).bumps == 0
+  expect events.any(event => event is :showered(:red, _))
+  expect events.any(event => event is :showered(_, :red))
+}
+
+// The proofs count the hail that leaves the cloud. This checks that enough of it reaches the roof,
+// with rivals in the way, on each of the four heights of cable.
+test "lingering in the storm gets an empty cabin under any low passage" (
+  layout: Layout,
+  severity: Severity,
+) {
+  var course = Course()
+  for _ in 0..4 { course.add(layout, severity) }
+  var race = Race(course)
+  while race.course.outlook(race.cabin(:red)) is some(outlook) {
+    me = race.cabin(:red)
+    expect not (outlook.obstacle.kind.is_low and outlook.obstacle.blocks(me))
+    _ = race.step(field(race, linger_from_empty(race, me, outlook)))
+  }
+}
+
+fn linger_from_empty(race: Race, me: Cabin, outlook: Outlook) -> Controls {
+  storm = race.course.leg_at(outlook.obstacle.from)?.storm else panic("an obstacle is in a leg")
+  if not outlook.obstacle.kind.is_low or me.x < storm.from - 200 * px {
+    return Controls { pace: :hurry, lean: if race.tick / 20 % 2 == 0 { :back } else { :forward } }
+  }
+
+  is_loading = storm.from - 100 * px < me.x < storm.to() and me.load() < outlook.loads.least
+  Controls { pace: if is_loading { :linger } else { :hurry } }
+}
