@@ -1,0 +1,26 @@
+// One frame of the race, drawn from the back to the front.
+import browser
+import ../rules/race { Race }
+import ./cabins
+import ./cables
+import ./camera { Camera, grip_of }
+import ./chalk { Chalk }
+import ./weather
+
+pub type Scene { chalk: Chalk }
+
+pub fn Scene.new(pen: CanvasRenderingContext2D) -> Scene { Scene { chalk: Chalk(pen) } }
+
+pub fn Scene.draw(self, race: Race, lag: F64) {
+  canvas = @chalk.pen.canvas
+  camera = Camera(grip_of(race.cabin(:red), lag).x, F64(canvas.width), F64(canvas.height))
+  @chalk.begin(camera.scale)
+  @chalk.at(-camera.left, -camera.top, () => {
+    cables.draw_pylons(@chalk, camera, race, lag)
+    for cabin in reverse race.cabins { cables.draw_cable(@chalk, camera, cabin, lag) }
+    weather.draw_hail(@chalk, camera, race.stones, lag)
+    cabins.draw(@chalk, race.cabins, lag)
+    for leg in race.course.legs { weather.draw_cloud(@chalk, camera, leg.storm) }
+    @chalk.roughen(camera.left, camera.top, camera.width, camera.height)
+  })
+}

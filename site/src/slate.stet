@@ -1,0 +1,36 @@
+// The canvases that the race is drawn on.
+import browser
+import ./game
+import ./picture/scene { Scene }
+
+// More pixels than this cost frames, and chalk doesn't need them.
+const most_pixels = 3_000_000.0
+
+pub view Slate() {
+  <canvas
+    id="race"
+    role="img"
+    aria-label="Four cable cars racing over La Paz in a hailstorm"
+    on.mount={await paint_race(element)}
+  ></canvas>
+}
+
+fn paint_race(canvas: HTMLCanvasElement) {
+  scene = Scene(canvas.get_context("2d") else return)
+  loop {
+    _ = fit(canvas)
+    scene.draw(game.race, game.lag)
+    _ = await Window.next_frame()
+  }
+}
+
+// Sizes the canvas's pixels to its place on the screen, and returns true if that changed them.
+fn fit(canvas: HTMLCanvasElement) -> Bool {
+  (across, down) = (F64(max(canvas.client_width, 1)), F64(max(canvas.client_height, 1)))
+  density = min(window.device_pixel_ratio, (most_pixels / (across * down)).sqrt())
+  (width, height) = ((across * density).to_int_clamped(1), (down * density).to_int_clamped(1))
+  if canvas.width == width and canvas.height == height { return false }
+  canvas.width = width
+  canvas.height = height
+  true
+}
