@@ -4,7 +4,7 @@ import ./cabin { Cabin, Source, carried, half_width }
 import ./lines { px }
 
 const gravity = 22
-pub const falling_speed = 800
+pub const falling_speed = 540
 
 pub const cloud_depth = -110 * px
 pub const ground_depth = 540 * px

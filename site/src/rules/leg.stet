@@ -50,15 +50,15 @@ pub fn Leg.new(start: Int, layout: Layout, severity: Severity) -> Leg {
   underside = 135 * px + severity * 80
   top = floor_drop + 135 * px - severity * 50
 
-  // A column gives a lingering cabin at least eight stones.
-  storm = Storm { from: start + 480 * px, columns: underside / (8 * sag_per_stone) + 2 }
+  // A column gives a lingering cabin at least six stones.
+  storm = Storm { from: start + 390 * px, columns: underside / (6 * sag_per_stone) + 3 }
   match layout {
     :dip(low, high) => {
       passage = Obstacle { kind: low, from: start + 1060 * px, edge: underside }
       Leg { start, storm, obstacles: [passage, last_in_leg(start, high, top)] }
     }
     :dash(high) => {
-      wide_storm = Storm { from: start + 700 * px, columns: 22 }
+      wide_storm = Storm { from: start + 560 * px, columns: 26 }
       Leg { start, storm: wide_storm, obstacles: [last_in_leg(start - 100 * px, high, top)] }
     }
     :needle(low) => {

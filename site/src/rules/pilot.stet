@@ -15,14 +15,16 @@ data Habits {
   carelessness: Int,
   // How much extra hail the driver collects, to tip onto someone.
   spite: Int,
+  // How far into a storm the driver goes before slowing down, so that they don't all bunch up.
+  patience: Int,
 }
 
 // The red line's are for the demonstration behind the menu.
 table habits_of(line: Line) -> Habits {
-  :red    => Habits { haste: 100, margin: 6, carelessness: 0, spite: 0 }
-  :yellow => Habits { haste: 62, margin: 8, carelessness: 0, spite: 0 }
-  :green  => Habits { haste: 95, margin: 2, carelessness: 16, spite: 0 }
-  :blue   => Habits { haste: 85, margin: 4, carelessness: 8, spite: 18 }
+  :red    => Habits { haste: 100, margin: 6, carelessness: 0, spite: 0, patience: -70 * px }
+  :yellow => Habits { haste: 62, margin: 8, carelessness: 0, spite: 0, patience: 90 * px }
+  :green  => Habits { haste: 95, margin: 2, carelessness: 16, spite: 0, patience: 140 * px }
+  :blue   => Habits { haste: 85, margin: 4, carelessness: 8, spite: 18, patience: 20 * px }
 }
 
 // The controls for every cabin. The red one drives itself if there's no player.
@@ -63,7 +65,7 @@ fn open_pace(race: Race, cabin: Cabin, habits: Habits) -> Pace {
 
 fn wants_hail(race: Race, cabin: Cabin, outlook: Outlook, habits: Habits) -> Bool {
   storm = race.course.leg_at(cabin.x)?.storm else return false
-  is_in_storm = storm.from - 60 * px <= cabin.x <= storm.to()
+  is_in_storm = storm.from + habits.patience <= cabin.x <= storm.to()
   on_the_way_out = (storm.to() - cabin.x) / (14 * px)
   wanted = min(outlook.loads.least + habits.margin + habits.spite, outlook.loads.most)
   outlook.obstacle.kind.is_low and is_in_storm and cabin.load() + on_the_way_out < wanted

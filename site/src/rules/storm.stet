@@ -8,7 +8,7 @@ import ./lines { px }
 
 // A roof is three columns wide.
 pub const column_width = 26 * px
-pub const ticks_per_beat = 6
+pub const ticks_per_beat = 8
 const fringe_columns = 5
 pub const fringe_width = fringe_columns * column_width
 
