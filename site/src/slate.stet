@@ -1,18 +1,33 @@
 // The canvases that the race is drawn on.
 import browser
 import ./game
+import ./picture/backdrop
+import ./picture/camera { Camera }
+import ./picture/chalk { Chalk }
 import ./picture/scene { Scene }
 
 // More pixels than this cost frames, and chalk doesn't need them.
 const most_pixels = 3_000_000.0
 
 pub view Slate() {
+  <canvas aria-hidden="true" on.mount={await paint_backdrop(element)}></canvas>
   <canvas
     id="race"
     role="img"
     aria-label="Four cable cars racing over La Paz in a hailstorm"
     on.mount={await paint_race(element)}
   ></canvas>
+}
+
+fn paint_backdrop(canvas: HTMLCanvasElement) {
+  chalk = Chalk(canvas.get_context("2d") else return)
+  loop {
+    if fit(canvas) {
+      backdrop.draw(chalk, Camera(0.0, F64(canvas.width), F64(canvas.height)))
+    }
+
+    _ = await Window.next_frame()
+  }
 }
 
 fn paint_race(canvas: HTMLCanvasElement) {

@@ -70,6 +70,13 @@ pub fn Chalk.faintly(self, strength: F64, draw: fn()) {
   @pen.global_alpha = before
 }
 
+pub fn Chalk.inside(self, shape: Str, draw: fn()) {
+  @pen.save()
+  @pen.clip(Path2D(shape))
+  draw()
+  @pen.restore()
+}
+
 pub fn Chalk.stroke(self, shape: Str, color: Color, width: F64 = 2.2) {
   @pen.stroke_style = color.css
   @pen.line_width = width
