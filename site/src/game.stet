@@ -7,6 +7,7 @@ import ./rules/routes { Route }
 // After a longer gap between frames than this, the race slows down and doesn't jump.
 const longest_frame_ms = 250.0
 
+pub var route = Route.commute
 pub var race = Race(Route.commute.course(0))
 
 // The part of a tick that has passed since the last one was played.

@@ -34,7 +34,7 @@ fn paint_race(canvas: HTMLCanvasElement) {
   scene = Scene(canvas.get_context("2d") else return)
   loop {
     _ = fit(canvas)
-    scene.draw(game.race, game.lag)
+    scene.draw(game.race, game.route.terminus, game.lag)
     _ = await Window.next_frame()
   }
 }

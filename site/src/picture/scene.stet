@@ -6,6 +6,7 @@ import ./cables
 import ./camera { Camera, grip_of }
 import ./chalk { Chalk }
 import ./city { Strip }
+import ./stations
 import ./weather
 
 pub type Scene { chalk: Chalk, far_city: Strip, near_city: Strip }
@@ -14,13 +15,14 @@ pub fn Scene.new(pen: CanvasRenderingContext2D) -> Scene {
   Scene { chalk: Chalk(pen), far_city: city.far_strip(), near_city: city.near_strip() }
 }
 
-pub fn Scene.draw(self, race: Race, lag: F64) {
+pub fn Scene.draw(self, race: Race, terminus: Str, lag: F64) {
   canvas = @chalk.pen.canvas
   camera = Camera(grip_of(race.cabin(:red), lag).x, F64(canvas.width), F64(canvas.height))
   @chalk.begin(camera.scale)
   @chalk.at(-camera.left, -camera.top, () => {
     @far_city.draw(@chalk, camera)
     cables.draw_pylons(@chalk, camera, race, lag)
+    stations.draw(@chalk, camera, race.course, terminus)
     @near_city.draw(@chalk, camera)
     for cabin in reverse race.cabins { cables.draw_cable(@chalk, camera, cabin, lag) }
     weather.draw_hail(@chalk, camera, race.stones, lag)
