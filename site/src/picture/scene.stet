@@ -1,11 +1,13 @@
 // One frame of the race, drawn from the back to the front.
 import browser
+import ../rules/lines { ticks_per_second }
 import ../rules/race { Race }
 import ./cabins
 import ./cables
 import ./camera { Camera, grip_of }
 import ./chalk { Chalk }
 import ./city { Strip }
+import ./obstacles
 import ./stations
 import ./weather
 
@@ -23,7 +25,9 @@ pub fn Scene.draw(self, race: Race, terminus: Str, lag: F64) {
     @far_city.draw(@chalk, camera)
     cables.draw_pylons(@chalk, camera, race, lag)
     stations.draw(@chalk, camera, race.course, terminus)
+    obstacles.draw(@chalk, camera, race, (F64(race.tick) + lag) / F64(ticks_per_second))
     @near_city.draw(@chalk, camera)
+    obstacles.draw_guides(@chalk, race)
     for cabin in reverse race.cabins { cables.draw_cable(@chalk, camera, cabin, lag) }
     weather.draw_hail(@chalk, camera, race.stones, lag)
     cabins.draw(@chalk, race.cabins, lag)

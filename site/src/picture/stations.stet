@@ -18,18 +18,18 @@ pub fn draw(chalk: Chalk, camera: Camera, course: Course, terminus: Str) {
 fn draw_station(chalk: Chalk, x: F64, name: Str) {
   corner = place(x, 0.0)
   chalk.at(corner.x, corner.y, turn: slope, () => {
-    chalk.faintly(0.5, () => chalk.stroke("M14 -40 L34 210 M470 -40 L490 210", :white))
+    chalk.faintly(0.5, () => chalk.stroke("M14 -40 L38 260 M470 -40 L494 260", :white))
     chalk.shade("M-20 -40 Q250 -165 520 -40 Z", :red, width: 2.8)
     chalk.outline(box(125.0, -88.0, 250.0, 42.0), :white)
     lettering.write(chalk, name, 250.0, -79.0, 24.0, :white)
     chalk.faintly(0.5, () => {
       chalk.outline(
-        "M50 228 L90 700 H130 Q110 290 270 285 Q440 290 480 700 H520 L480 228 Z",
+        "M54 278 L90 700 H130 Q110 330 270 325 Q440 330 480 700 H520 L484 278 Z",
         :white,
       )
     })
 
-    chalk.faintly(0.8, () => chalk.shade(box(10.0, 210.0, length, 18.0), :white))
+    chalk.faintly(0.8, () => chalk.shade(box(14.0, 260.0, length, 18.0), :white))
   })
 }
 

@@ -36,21 +36,22 @@ pub fn Course.landing_place(self, stone: Stone) -> Kind? {
   })?.kind
 }
 
+// The first obstacle that a cabin at `x` hasn't left behind, and then any that stands under it.
+pub fn Course.next_obstacles(self, x: Int) -> List<Obstacle> {
+  for leg in @legs {
+    next = leg.obstacles.first_where(obstacle => obstacle.exit() >= x) else continue
+    return leg.obstacles.filter(obstacle => next.from <= obstacle.from <= next.to())
+  }
+
+  []
+}
+
 // The next obstacle, and the loads that get a cabin past it and whatever stands under it.
 pub data Outlook { obstacle: Obstacle, loads: Loads }
 
 pub fn Course.outlook(self, cabin: Cabin) -> Outlook? {
-  for leg in @legs {
-    next = leg.obstacles.first_where(obstacle => obstacle.exit() >= cabin.x) else continue
-    var loads = Loads {}
-    for obstacle in leg.obstacles {
-      if next.from <= obstacle.from <= next.to() {
-        loads = loads.shared_with(obstacle.safe_loads(cabin.line))
-      }
-    }
-
-    return Outlook { obstacle: next, loads }
-  }
-
-  none
+  ahead = @next_obstacles(cabin.x)
+  var loads = Loads {}
+  for obstacle in ahead { loads = loads.shared_with(obstacle.safe_loads(cabin.line)) }
+  Outlook { obstacle: try ahead.first(), loads }
 }

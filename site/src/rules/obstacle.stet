@@ -29,6 +29,8 @@ pub fn Obstacle.blocks(self, cabin: Cabin) -> Bool {
 // The loads from `least` to `most`, with both included.
 pub data Loads { least: Int = 0, most: Int = capacity }
 
+pub fn Loads.has(self, load: Int) -> Bool { @least <= load <= @most }
+
 pub fn Loads.has_ceiling(self) -> Bool { @most < capacity }
 
 pub fn Loads.shared_with(self, other: Loads) -> Loads {
@@ -51,7 +53,6 @@ pub fn Obstacle.safe_loads(self, line: Line) -> Loads {
 // A cabin that carries a safe load doesn't touch the obstacle.
 pub proof fn safe_loads_are_safe(obstacle: Obstacle, cabin: Cabin) {
   require obstacle.entry().floor_div(span) == obstacle.exit().floor_div(span)
-  require obstacle.safe_loads(cabin.line).least <= cabin.load()
-  require cabin.load() <= obstacle.safe_loads(cabin.line).most
+  require obstacle.safe_loads(cabin.line).has(cabin.load())
   claim not obstacle.blocks(cabin)
 }
