@@ -2,17 +2,29 @@
 
 @palette { color: #f9dc6e; gray: cool }
 
+/* The colors match the chalks in src/picture/chalk.stet. */
 :root {
   --slate: #1d2629;
   --chalk: #f3f1e7;
+  --red: #ff8070;
+  --yellow: #f9dc6e;
+  --green: #92dfa0;
+  --blue: #86cff7;
+  --dust: #f3f1e799;
+  --wiped: #1d2629e6;
+  --wobble: 14px 4px 12px 5px / 5px 12px 4px 14px;
+  --font-sans: "Chalkboard SE", "Iowan Old Style", Georgia, "Liberation Serif", serif;
+  --font-size: 1.06rem;
 }
 
 main {
   position: fixed;
   inset: 0;
   overflow: hidden;
+  outline: none;
   background: var(--slate);
   color: var(--chalk);
+  line-height: 1.25;
 }
 
 main > canvas {
@@ -20,4 +32,48 @@ main > canvas {
   inset: 0;
   width: 100%;
   height: 100%;
+}
+
+/* The slate's wooden frame. */
+main::after {
+  content: "";
+  position: absolute;
+  inset: 0;
+  border: 7px solid;
+  border-color: #8a6540 #70502f #5f4226 #7c5936;
+  pointer-events: none;
+}
+
+.chalked {
+  display: block;
+  max-width: 100%;
+  height: 1em;
+  fill: none;
+  stroke: currentColor;
+  stroke-width: 1.8;
+  stroke-linecap: round;
+  stroke-linejoin: round;
+  mask-image: url(./grain.svg);
+}
+
+.panel {
+  border: 2px solid var(--dust);
+  border-radius: var(--wobble);
+  background: var(--wiped);
+  color: var(--chalk);
+}
+
+button.panel:hover {
+  border-color: var(--yellow);
+  background: #2c3739;
+}
+
+.countdown {
+  position: absolute;
+  top: 42%;
+  left: 50%;
+  margin: 0;
+  translate: -50% 0;
+  color: var(--yellow);
+  font-size: 20vmin;
 }

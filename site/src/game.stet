@@ -6,12 +6,34 @@ import ./rules/routes { Route }
 
 // After a longer gap between frames than this, the race slows down and doesn't jump.
 const longest_frame_ms = 250.0
+const ticks_per_count = 40
 
+// Behind the menu, a race drives itself.
+pub type Phase = menu | counting(ticks_left: Int) | racing | arrived
+
+pub var phase = Phase.menu
 pub var route = Route.commute
 pub var race = Race(Route.commute.course(0))
 
 // The part of a tick that has passed since the last one was played.
 pub var lag = 0.0
+
+pub live countdown: Int? = if @phase is :counting(ticks) {
+  ticks.ceil_div(ticks_per_count)
+} else {
+  none
+}
+
+pub fn start(chosen: Route) {
+  @route = chosen
+  @race = Race(chosen.course(Random.below(1_000_000_000)))
+  @phase = :counting(3 * ticks_per_count)
+}
+
+pub fn show_menu() {
+  @race = Race(@route.course(0))
+  @phase = :menu
+}
 
 task keep_time {
   var last_frame = await Window.next_frame()
@@ -26,4 +48,22 @@ task keep_time {
   }
 }
 
-fn play_tick() { _ = @race.step(pilot.field(@race, none)) }
+fn play_tick() {
+  match @phase {
+    :menu => play_demonstration()
+    :counting(ticks) => @phase = if ticks > 1 { :counting(ticks - 1) } else { :racing }
+    :racing => play_race()
+    :arrived => _ = @race.step(pilot.field(@race, none))
+  }
+}
+
+fn play_demonstration() {
+  if @race.tick == 0 and Window.matches_media("(prefers-reduced-motion: reduce)") { return }
+  _ = @race.step(pilot.field(@race, none))
+  if @race.is_over() { show_menu() }
+}
+
+fn play_race() {
+  events = @race.step(pilot.field(@race, none))
+  if events.has(:arrived(:red)) { @phase = :arrived }
+}

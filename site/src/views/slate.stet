@@ -1,10 +1,10 @@
 // The canvases that the race is drawn on.
 import browser
-import ./game
-import ./picture/backdrop
-import ./picture/camera { Camera }
-import ./picture/chalk { Chalk }
-import ./picture/scene { Scene }
+import ../game
+import ../picture/backdrop
+import ../picture/camera { Camera }
+import ../picture/chalk { Chalk }
+import ../picture/scene { Scene }
 
 // More pixels than this cost frames, and chalk doesn't need them.
 const most_pixels = 3_000_000.0
