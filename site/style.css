@@ -77,3 +77,28 @@ button.panel:hover {
   color: var(--yellow);
   font-size: 20vmin;
 }
+
+.console {
+  position: absolute;
+  inset: auto 1rem 1rem;
+  display: grid;
+  grid-template: "notice gauge lean pace" / minmax(0, 1fr) 26rem 8.2rem 8.2rem;
+  gap: 0.6rem;
+  user-select: none;
+  -webkit-user-select: none;
+}
+
+/* On a tablet or a phone, there's a pair of pads under each thumb. */
+@media (max-width: 1150px), (pointer: coarse) {
+  .console {
+    grid-template: ". notice ." "lean gauge pace" / 8.6rem minmax(0, 1fr) 8.6rem;
+    gap: 0.4rem;
+  }
+}
+
+@media (max-width: 640px) {
+  .console {
+    grid-template: "notice notice" "gauge gauge" "lean pace" 5.2rem / 1fr 1fr;
+    font-size: 0.88rem;
+  }
+}

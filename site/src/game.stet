@@ -1,4 +1,5 @@
 // The state of the game, and the clock that drives it.
+import ./levers
 import ./rules/lines { ticks_per_second }
 import ./rules/pilot
 import ./rules/race { Race }
@@ -18,6 +19,8 @@ pub var race = Race(Route.commute.course(0))
 // The part of a tick that has passed since the last one was played.
 pub var lag = 0.0
 
+pub live is_driving = @phase is :counting(_) | :racing
+
 pub live countdown: Int? = if @phase is :counting(ticks) {
   ticks.ceil_div(ticks_per_count)
 } else {
@@ -33,6 +36,14 @@ pub fn start(chosen: Route) {
 pub fn show_menu() {
   @race = Race(@route.course(0))
   @phase = :menu
+}
+
+// A key that's let go in another window is never reported.
+task watch_focus {
+  loop {
+    await Window.wait_for(["blur"])
+    levers.release_all()
+  }
 }
 
 task keep_time {
@@ -64,6 +75,6 @@ fn play_demonstration() {
 }
 
 fn play_race() {
-  events = @race.step(pilot.field(@race, none))
+  events = @race.step(pilot.field(@race, levers.controls()))
   if events.has(:arrived(:red)) { @phase = :arrived }
 }

@@ -48,6 +48,7 @@ header p {
   align-items: center;
   gap: 0.7rem;
   margin: 0;
+  text-wrap: balance;
 }
 
 kbd {

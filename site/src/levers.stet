@@ -1,0 +1,51 @@
+// The player's four levers, and the keys and fingers that are holding them.
+import ./rules/cabin { Controls }
+
+pub table Lever | label: Str {
+  back          | "Lean back"
+  forward       | "Lean forward"
+  linger        | "Linger"
+  hurry         | "Hurry"
+}
+
+// Keys go by their place, so that W, A, S and D are a cross on any keyboard.
+pub table lever_for(key_code: Str) -> Lever? {
+  "ArrowLeft" or "KeyA"  => :back
+  "ArrowRight" or "KeyD" => :forward
+  "ArrowDown" or "KeyS"  => :linger
+  "ArrowUp" or "KeyW"    => :hurry
+  else                   => none
+}
+
+pub type Hand = key(code: Text) | pointer(id: Int)
+
+data Hold { hand: Hand, lever: Lever }
+
+// The oldest is first.
+var holds: List<Hold> = []
+
+pub fn is_held(lever: Lever) -> Bool { @holds.any(it => it.lever == lever) }
+
+pub fn hold(take hand: Hand, lever: Lever) {
+  // A key that repeats keeps its place.
+  if not @holds.any(it => it.hand == hand) { @holds.push(Hold { hand, lever }) }
+}
+
+pub fn release(hand: Hand) { @holds.retain(it => it.hand != hand) }
+
+pub fn release_all() { @holds = [] }
+
+// Someone who rocks quickly presses one key before letting go of the other, so the newer one wins.
+pub fn controls() -> Controls {
+  var wanted = Controls {}
+  for held in @holds {
+    match held.lever {
+      :back => wanted.lean = :back
+      :forward => wanted.lean = :forward
+      :linger => wanted.pace = :linger
+      :hurry => wanted.pace = :hurry
+    }
+  }
+
+  wanted
+}

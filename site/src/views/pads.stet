@@ -1,0 +1,31 @@
+// The levers on the screen. They're for fingers, and they also light up to show which keys do what.
+import icons { Icon }
+import ../levers { Lever }
+
+pub view Pads() {
+  <div class="lean-pads">
+    <Pad lever={:back}><Icon name={icons.arrow_left}/></Pad>
+    <Pad lever={:forward}><Icon name={icons.arrow_right}/></Pad>
+  </div>
+  <div class="pace-pads">
+    <Pad lever={:linger}><Icon name={icons.arrow_down}/></Pad>
+    <Pad lever={:hurry}><Icon name={icons.arrow_up}/></Pad>
+  </div>
+}
+
+// The empty handler makes the pad follow its pointer, so that it hears of a release anywhere.
+view Pad(lever: Lever, children: view()) {
+  <button
+    class="plain panel"
+    tabindex="-1"
+    aria-pressed={levers.is_held(lever)}
+    on.pointerdown={if event.button == 0 { levers.hold(:pointer(event.id), lever) }}
+    on.pointermove={}
+    on.pointerup={levers.release(:pointer(event.id))}
+    on.pointercancel={levers.release(:pointer(event.id))}
+    on.contextmenu.prevent={}
+  >
+    children()
+    {lever.label}
+  </button>
+}
