@@ -102,3 +102,20 @@ button.panel:hover {
     font-size: 0.88rem;
   }
 }
+
+dialog.panel {
+  width: min(36rem, 100vw - 2rem);
+  background: var(--slate);
+}
+
+dialog::backdrop {
+  background: #1d262955;
+  backdrop-filter: none;
+}
+
+dialog h2 { font-size: 2.2rem; }
+
+dialog .row button {
+  min-height: 2.75rem;
+  border-radius: var(--wobble);
+}

@@ -1,13 +1,34 @@
+import widgets/shortcuts
 import ./game
 import ./levers
 import ./views/chalked { Chalked }
 import ./views/gauge { Gauge }
 import ./views/menu { Menu }
 import ./views/pads { Pads }
+import ./views/pause { Pause }
 import ./views/slate { Slate }
+import ./views/top_bar { TopBar }
+
+type Shortcut = pause | restart
+
+const commands: List<shortcuts.Command<Shortcut>> = [
+  shortcuts.Command { id: :pause, label: "Pause", keys: "p" },
+  shortcuts.Command { id: :pause, label: "Pause", keys: "escape" },
+  shortcuts.Command { id: :restart, label: "Start again", keys: "r" },
+]
+
+var listener = shortcuts.Listener()
+
+fn run(shortcut: Shortcut) {
+  match shortcut {
+    :pause => game.pause()
+    :restart => game.start(game.route)
+  }
+}
 
 fn press(event: KeyEvent) {
   if not game.is_driving or event.ctrl or event.alt or event.meta { return }
+  if not event.repeat and @listener.press(event, commands) is some(shortcut) { run(shortcut) }
   lever = levers.lever_for(event.code) else return
   event.prevent_default()
   levers.hold(:key(event.code), lever)
@@ -18,11 +39,13 @@ view Page() {
     <Slate/>
     if game.phase == :menu { <Menu/> }
     if game.is_driving {
+      <TopBar/>
       <div class="console">
         <Gauge/>
         <Pads/>
       </div>
     }
     if game.countdown is some(count) { <p class="countdown"><Chalked text="{count}"/></p> }
+    if game.is_paused { <Pause/> }
   </main>
 }

@@ -1,5 +1,5 @@
 import test_tabs { css, wait }
-import ./helpers { open_game }
+import ./helpers { board, load, open_game, text_of, wait_for }
 
 with test_tabs
 
@@ -14,4 +14,50 @@ test "Enter boards the first route, after a count of three" {
   }
 
   expect tab.count(css(".countdown, nav")) == 0
+}
+
+test "a pause stops the clock, and lets go of the keys" {
+  tab = open_game()
+  board(tab)
+  tab.key_down("up")
+  wait_for(tab, ".clock", "0:01.")
+  key = each("p", "escape")
+  tab.press(key)
+  tab.key_up("up")
+  stopped_at = text_of(tab, ".clock")
+  wait(3s)
+  expect tab.is_visible("Carry on") and text_of(tab, ".clock") == stopped_at
+  tab.press(key)
+  wait(2400ms)
+  expect text_of(tab, ".clock").starts_with("0:03.")
+  expect tab.count(css(".console [aria-pressed=true]")) == 0
+}
+
+test "leaving the tab pauses a race, but not the menu" {
+  tab = open_game()
+  tab.hide()
+  tab.show()
+  expect not tab.is_visible("Carry on")
+  board(tab)
+  tab.hide()
+  tab.show()
+  expect tab.is_visible("Carry on")
+  tab.click("All routes")
+  board(tab, position: 2)
+  expect text_of(tab, ".next") == "Under the telephone wires: at least 60"
+}
+
+test "a bump costs dignity and no hail, and starting again forgets it" {
+  tab = open_game()
+  board(tab)
+  tab.key_down("up")
+  wait_for(tab, ".advice", "Too light. Brace")
+  expect text_of(tab, ".dignity") == "Dignity intact" and text_of(tab, ".place") == "1st"
+  before = load(tab)
+  wait_for(tab, ".dignity", "Dignity creased")
+  expect 0 < before <= load(tab) < 50
+
+  tab.click("Pause")
+  tab.click("Start again")
+  expect text_of(tab, ".place, .clock, .dignity, .load") == "4th|0:00.0|Dignity intact|0 stones"
 }

@@ -13,6 +13,7 @@ const ticks_per_count = 40
 pub type Phase = menu | counting(ticks_left: Int) | racing | arrived
 
 pub var phase = Phase.menu
+pub var is_paused = false
 pub var route = Route.commute
 pub var race = Race(Route.commute.course(0))
 
@@ -31,22 +32,34 @@ pub fn start(chosen: Route) {
   @route = chosen
   @race = Race(chosen.course(Random.below(1_000_000_000)))
   @phase = :counting(3 * ticks_per_count)
+  @is_paused = false
 }
 
 pub fn show_menu() {
   @race = Race(@route.course(0))
   @phase = :menu
+  @is_paused = false
 }
 
-// A key that's let go in another window is never reported.
-task watch_focus {
+// A key that's let go in a dialog or in another window is never reported, so this lets go of them
+// all.
+pub fn pause() {
+  levers.release_all()
+  @is_paused = @is_driving
+}
+
+pub fn resume() { @is_paused = false }
+
+task pause_when_away {
   loop {
-    await Window.wait_for(["blur"])
-    levers.release_all()
+    await Window.wait_for(["blur", "visibilitychange"])
+    pause()
   }
 }
 
 task keep_time {
+  run while not @is_paused
+
   var last_frame = await Window.next_frame()
   loop {
     now = await Window.next_frame()

@@ -1,0 +1,40 @@
+// How the race stands: the player's place, time and dignity, and where everyone is on the route.
+import icons { Icon }
+import ../game
+import ../picture/chalk { color_of }
+import ../rules/wording
+import ./chalked { Chalked }
+
+pub view TopBar() {
+  <div class="top-bar">
+    <p class="place"><Chalked text={wording.ordinal(game.race.place(:red))}/></p>
+    <div>
+      <p class="clock">{wording.clock(game.race.tick)}</p>
+      <p class="dignity">"Dignity {wording.dignity(game.race.cabin(:red).bumps)}"</p>
+    </div>
+    <RouteMap/>
+    <button class="plain panel" aria-label="Pause" on.click={game.pause()}>
+      <Icon name={icons.pause}/>
+    </button>
+  </div>
+}
+
+view RouteMap() {
+  <div class="route-map" aria-hidden="true">
+    "El Alto"
+    <div class="track">
+      for cabin in game.race.cabins key cabin.line {
+        <i
+          class.player={cabin.line == :red}
+          style.left="{progress(cabin.x)}%"
+          style.color={color_of(cabin.line).css}
+        ></i>
+      }
+    </div>
+    {game.route.terminus}
+  </div>
+}
+
+fn progress(x: Int) -> F64 {
+  F64((1000 * x / game.race.course.finish()).clamp(0, 1000)) / 10.0
+}
