@@ -4,6 +4,7 @@ import ./levers
 import ./views/chalked { Chalked }
 import ./views/gauge { Gauge }
 import ./views/menu { Menu }
+import ./views/notice { Notice }
 import ./views/pads { Pads }
 import ./views/pause { Pause }
 import ./views/slate { Slate }
@@ -41,6 +42,7 @@ view Page() {
     if game.is_driving {
       <TopBar/>
       <div class="console">
+        <Notice/>
         <Gauge/>
         <Pads/>
       </div>

@@ -1,5 +1,6 @@
 import test_tabs { css, wait }
 import ./helpers { board, load, open_game, text_of, wait_for }
+import ./rules/script
 
 with test_tabs
 
@@ -56,6 +57,7 @@ test "a bump costs dignity and no hail, and starting again forgets it" {
   before = load(tab)
   wait_for(tab, ".dignity", "Dignity creased")
   expect 0 < before <= load(tab) < 50
+  expect script.wordings(:bumped(:laundry)).any(words => text_of(tab, ".notice") == "“{words}”")
 
   tab.click("Pause")
   tab.click("Start again")

@@ -1,5 +1,6 @@
 // The state of the game, and the clock that drives it.
 import ./levers
+import ./rules/announcer { Announcer }
 import ./rules/lines { ticks_per_second }
 import ./rules/pilot
 import ./rules/race { Race }
@@ -16,6 +17,7 @@ pub var phase = Phase.menu
 pub var is_paused = false
 pub var route = Route.commute
 pub var race = Race(Route.commute.course(0))
+pub var announcer = Announcer(0)
 
 // The part of a tick that has passed since the last one was played.
 pub var lag = 0.0
@@ -30,7 +32,9 @@ pub live countdown: Int? = if @phase is :counting(ticks) {
 
 pub fn start(chosen: Route) {
   @route = chosen
-  @race = Race(chosen.course(Random.below(1_000_000_000)))
+  seed = Random.below(1_000_000_000)
+  @race = Race(chosen.course(seed))
+  @announcer = Announcer(seed)
   @phase = :counting(3 * ticks_per_count)
   @is_paused = false
 }
@@ -89,5 +93,6 @@ fn play_demonstration() {
 
 fn play_race() {
   events = @race.step(pilot.field(@race, levers.controls()))
+  _ = @announcer.listen(events, not @race.cabin(:red).has_room())
   if events.has(:arrived(:red)) { @phase = :arrived }
 }

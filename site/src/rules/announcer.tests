@@ -1,0 +1,29 @@
+fn stay_quiet(edit announcer: Announcer, ticks: Int) {
+  for _ in 0..ticks { expect not announcer.listen([], false) }
+}
+
+test "a bump is explained at once, and differently the second time" {
+  var announcer = Announcer(0)
+  expect announcer.listen([:showered(:red, :blue), :bumped(:red, :tank)], false)
+  expect announcer.words == "A minor adjustment has been made to the local water pressure."
+  expect announcer.listen([:bumped(:red, :tank)], false)
+  expect announcer.words == "That sound was the arrival gong. We have not arrived."
+}
+
+test "lesser news doesn't interrupt, and names the right rival" {
+  (event, words) = each(
+    (Event.showered(:red, :blue), "Some luggage has been forwarded to La Cebra."),
+    (Event.showered(:green, :red), "We thank Don Fausto for a generous donation of ice."),
+    (Event.bumped(:blue, :band), "La Cebra is making a scheduled inspection of the brass band."),
+  )
+  var announcer = Announcer(0)
+  expect not announcer.listen([event], false)
+  stay_quiet(edit announcer, 240)
+  expect announcer.listen([event], false) and announcer.words == words
+}
+
+test "after eight quiet seconds, service is operating normally" {
+  var announcer = Announcer(0)
+  stay_quiet(edit announcer, 479)
+  expect announcer.listen([], false) and announcer.words == "Service is operating normally."
+}
