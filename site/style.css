@@ -119,3 +119,16 @@ dialog .row button {
   min-height: 2.75rem;
   border-radius: var(--wobble);
 }
+
+/* The results keep to the right, so that the cabins can be seen coming in. */
+dialog.arrivals { margin-right: max(1rem, (100vw - 36rem) / 8); }
+
+.farewell {
+  font-size: 1.15rem;
+  font-style: italic;
+}
+
+.verdict b, .line-yellow { color: var(--yellow); }
+.line-red { color: var(--red); }
+.line-green { color: var(--green); }
+.line-blue { color: var(--blue); }

@@ -1,6 +1,7 @@
 import widgets/shortcuts
 import ./game
 import ./levers
+import ./views/arrivals { Arrivals }
 import ./views/chalked { Chalked }
 import ./views/gauge { Gauge }
 import ./views/menu { Menu }
@@ -49,5 +50,6 @@ view Page() {
     }
     if game.countdown is some(count) { <p class="countdown"><Chalked text="{count}"/></p> }
     if game.is_paused { <Pause/> }
+    if game.phase == :arrived { <Arrivals/> }
   </main>
 }

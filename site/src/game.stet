@@ -1,6 +1,8 @@
 // The state of the game, and the clock that drives it.
 import ./levers
+import ./records
 import ./rules/announcer { Announcer }
+import ./rules/cabin { Controls }
 import ./rules/lines { ticks_per_second }
 import ./rules/pilot
 import ./rules/race { Race }
@@ -18,6 +20,7 @@ pub var is_paused = false
 pub var route = Route.commute
 pub var race = Race(Route.commute.course(0))
 pub var announcer = Announcer(0)
+pub var is_record = false
 
 // The part of a tick that has passed since the last one was played.
 pub var lag = 0.0
@@ -81,7 +84,7 @@ fn play_tick() {
     :menu => play_demonstration()
     :counting(ticks) => @phase = if ticks > 1 { :counting(ticks - 1) } else { :racing }
     :racing => play_race()
-    :arrived => _ = @race.step(pilot.field(@race, none))
+    :arrived => _ = @race.step(pilot.field(@race, Controls {}))
   }
 }
 
@@ -94,5 +97,11 @@ fn play_demonstration() {
 fn play_race() {
   events = @race.step(pilot.field(@race, levers.controls()))
   _ = @announcer.listen(events, not @race.cabin(:red).has_room())
-  if events.has(:arrived(:red)) { @phase = :arrived }
+  if events.has(:arrived(:red)) { arrive() }
+}
+
+fn arrive() {
+  @phase = :arrived
+  @is_record = records.submit(@route, @race.tick)
+  levers.release_all()
 }

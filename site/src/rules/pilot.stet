@@ -23,8 +23,8 @@ data Habits {
 table habits_of(line: Line) -> Habits {
   :red    => Habits { haste: 100, margin: 6, carelessness: 0, spite: 0, patience: -70 * px }
   :yellow => Habits { haste: 62, margin: 8, carelessness: 0, spite: 0, patience: 90 * px }
-  :green  => Habits { haste: 95, margin: 2, carelessness: 16, spite: 0, patience: 140 * px }
-  :blue   => Habits { haste: 85, margin: 4, carelessness: 8, spite: 18, patience: 20 * px }
+  :green  => Habits { haste: 82, margin: 2, carelessness: 16, spite: 0, patience: 140 * px }
+  :blue   => Habits { haste: 78, margin: 4, carelessness: 8, spite: 18, patience: 20 * px }
 }
 
 // The controls for every cabin. The red one drives itself if there's no player.
@@ -35,8 +35,9 @@ pub fn field(race: Race, player: Controls?) -> List<Controls> {
 }
 
 pub fn drive(race: Race, cabin: Cabin) -> Controls {
-  habits = habits_of(cabin.line)
-  pace = open_pace(race, cabin, habits)
+  habits = habits_of(cabin.line).with_lead(cabin.x - race.cabin(:red).x)
+  is_hurrying = scatter(race.tick / 50, Int(cabin.line), 100) < habits.haste
+  pace = if is_hurrying { Pace.hurry } else { Pace.cruise }
   outlook = race.course.outlook(cabin) else return Controls { pace }
   is_distracted = scatter(outlook.obstacle.from, Int(cabin.line), 100) < habits.carelessness
   if is_distracted and cabin.x < outlook.obstacle.entry() { return Controls { pace } }
@@ -50,17 +51,13 @@ pub fn drive(race: Race, cabin: Cabin) -> Controls {
 
 // Rivals ease off when they're far ahead of the player, and try harder when they're behind. That
 // keeps the field within spilling distance.
-fn open_pace(race: Race, cabin: Cabin, habits: Habits) -> Pace {
-  lead = cabin.x - race.cabin(:red).x
-  haste = if lead < -200 * px {
-    100
-  } else if lead > 550 * px {
-    habits.haste / 3
-  } else {
-    habits.haste
+fn Habits.with_lead(self, lead: Int) -> Habits {
+  if lead > 550 * px { return Habits { ..self, haste: @haste / 3 } }
+  if lead < -220 * px {
+    return Habits { ..self, haste: 100, margin: 2, carelessness: 0, spite: 0 }
   }
 
-  if scatter(race.tick / 50, Int(cabin.line), 100) < haste { :hurry } else { :cruise }
+  self
 }
 
 fn wants_hail(race: Race, cabin: Cabin, outlook: Outlook, habits: Habits) -> Bool {

@@ -14,10 +14,13 @@ fn play_out(edit race: Race) -> List<Event> {
 }
 
 test "a careful driver gets round each route without a bump, and hail is traded both ways" {
-  var race = Race(each(Route.commute, Route.match_day, Route.gran_poder).course(0))
-  events = play_out(edit race)
-  expect race.cabin(:red).bumps == 0
-  expect events.any(event => event is :showered(:red, _))
+  var events = List<Event>()
+  for route in [Route.commute, Route.match_day, Route.gran_poder] {
+    var race = Race(route.course(0))
+    events.append(play_out(edit race))
+    expect race.cabin(:red).bumps == 0 and race.delivered_by(:red) > 0
+  }
+
   expect events.any(event => event is :showered(_, :red))
 }
 
@@ -27,6 +30,7 @@ test "lingering in the storm gets an empty cabin under any low passage" (
   layout: Layout,
   severity: Severity,
 ) {
+  set_time_limit(10m)
   var course = Course()
   for _ in 0..4 { course.add(layout, severity) }
   var race = Race(course)

@@ -24,6 +24,7 @@ pub type Race {
   pub readonly tick: Int = 0,
   pub readonly arrivals: List<Arrival> = [],
   collisions: List<(Line, Obstacle)> = [],
+  deliveries: Map<Line, Int> = Map(),
   hailed: Int = 0,
   grounded: Int = 0,
 }
@@ -39,6 +40,9 @@ pub fn Race.cabin(self, line: Line) -> read Cabin { @cabins[Int(line)] }
 pub fn Race.arrival_tick(self, line: Line) -> Int? {
   @arrivals.first_where(arrival => arrival.line == line)?.tick
 }
+
+// How many of this line's spilled stones have landed on other cabins.
+pub fn Race.delivered_by(self, line: Line) -> Int { @deliveries.get(line) else 0 }
 
 pub fn Race.is_over(self) -> Bool { @arrivals.size == @cabins.size }
 
@@ -136,7 +140,10 @@ fn Race.let_hail_fall(edit self, edit events: List<Event>) {
 
     stone = before.moved()
     if stone.land(edit @cabins) is some(at) {
-      if stone.source is :roof(from) { events.push(:showered(from, @cabins[at].line)) }
+      if stone.source is :roof(from) and from != @cabins[at].line {
+        @deliveries.get_or_insert(from, 0) += 1
+        events.push(:showered(from, @cabins[at].line))
+      }
     } else if @course.landing_place(stone) is some(kind) {
       @grounded += 1
       if stone.source is :roof(from) { events.push(:sprinkled(from, kind)) }

@@ -24,7 +24,7 @@ test "a spill lands on the cabin below, which sinks by that much" {
   }
 
   landed = events.count(event => event == :showered(:red, :green))
-  expect landed >= 5
+  expect landed >= 5 and race.delivered_by(:red) == landed and race.delivered_by(:green) == 0
   expect race.cabin(:green).sag() == (45 + landed) * 250
   expect race.cabin(:green).heap.count(source => source == :roof(:red)) == landed
   expect race.cabin(:red).load() + race.stones.size + landed == 60

@@ -10,6 +10,8 @@ pub table Route | title: Str            | terminus: Str | blurb: Str {
   unscheduled   | "Unscheduled Service" | "Somewhere"   | "Different every time"
 }
 
+pub fn Route.next(self) -> Route { Route.all.get(Int(self) + 1) else self }
+
 // Only the unscheduled service depends on the seed.
 pub fn Route.course(self, seed: Int) -> Course {
   var course = Course()

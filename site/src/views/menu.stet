@@ -1,6 +1,8 @@
 // The first screen: what the game is, and the routes to choose from.
 import ../game
+import ../records
 import ../rules/routes { Route }
+import ../rules/wording
 import ./chalked { Chalked }
 
 pub view Menu() {
@@ -33,5 +35,6 @@ view Departure(route: Route) {
     <strong><Chalked text={route.title}/></strong>
     <span>{route.blurb}</span>
     <small>"Board for {route.terminus} →"</small>
+    if records.best(route) is some(best) { <em>"Best {wording.clock(best)}"</em> }
   </button>
 }

@@ -1,0 +1,63 @@
+import test_tabs { BrowserTab, css, wait }
+import ../helpers { open_game, text_of, wait_for }
+import ../rules/cabin { Controls }
+import ../rules/pilot
+import ../rules/race { Race }
+import ../rules/routes { Route }
+
+with test_tabs
+
+fn hurry_to_central(tab: BrowserTab) {
+  tab.resize(390, 440)
+  tab.press("enter")
+  tab.key_down("up")
+  wait_for(tab, ".verdict", "Your dignity")
+  tab.key_up("up")
+}
+
+// The same race, played by the rules alone, with each figure counted from the events.
+fn expected_rows() -> List<List<Text>> {
+  var race = Race(Route.commute.course(0)), rows = List<List<Text>>()
+  var bumps = [0; 4], delivered = [0; 4]
+  while not race.is_over() {
+    for event in race.step(pilot.field(race, Controls { pace: :hurry })) {
+      if event is :bumped(line, _) { bumps[Int(line)] += 1 }
+      if event is :showered(line, _) { delivered[Int(line)] += 1 }
+    }
+  }
+
+  for i, place in ["1st", "2nd", "3rd", "4th"] {
+    (line, tenths) = (race.arrivals[i].line, race.arrivals[i].tick / 6)
+    time = "0:{tenths / 10}.{tenths % 10}"
+    rows.push(["{place} {line.driver}", time, "{bumps[Int(line)]}", "{delivered[Int(line)]}"])
+  }
+
+  rows
+}
+
+test "someone who only hurries comes last, and their time is kept" {
+  set_time_limit(120s)
+  tab = open_game()
+  hurry_to_central(tab)
+  rows = expected_rows()
+  expect text_of(tab, "tbody td, tbody th") == rows.map(row => row.join("|")).join("|")
+  expect text_of(tab, "h2") == "4th into Central" and tab.is_visible("Your best time yet!")
+
+  tab.click("Next: Match Day")
+  expect text_of(tab, ".clock") == "0:00.0" and tab.has_text(css(".route-map"), "Miraflores")
+  expect tab.count(css(".console [aria-pressed=true]")) == 0
+  tab.reload()
+  expect text_of(tab, "nav button:first-child em") == "Best {rows[3][1]}"
+  expect tab.count(css("nav em")) == 1
+}
+
+test "a slower time doesn't replace the best" {
+  set_time_limit(120s)
+  tab = open_game()
+  tab.store(:local, "records", `{"best_ticks":{"commute":1830}}`)
+  hurry_to_central(tab)
+  expect text_of(tab, ".verdict").ends_with("Your best is 0:30.5.")
+  tab.press("escape")
+  wait(1s)
+  expect text_of(tab, "nav em") == "Best 0:30.5"
+}
