@@ -20,6 +20,7 @@ table strokes_of(letter: Char) -> Str {
   'L'  => "M1.2 0 L0.8 14 L8.6 13.6"
   'M'  => "M0 14 L1.2 0 L5.6 9.4 L10 0 L11.2 14"
   'N'  => "M0.6 14 L0.8 0 L8.4 14 L8.6 0"
+  'ñ'  => "M0.6 14 L0.8 1 L8.4 14 L8.6 1 M1.6 -2 q2 -2 3 -0.6 t3 -0.6"
   'O'  => "M5 0 C-2 0 -1.6 14 4.4 14 C10.6 14 11 0.6 3.6 0.4"
   'P'  => "M1.2 14 L0.8 0.2 C11.6 -1 11 8.6 1 8"
   'Q'  => "M5 0 C-2 0 -1.6 14 4.4 14 C10.6 14 11 0.6 3.6 0.4 M5.4 10 L9.8 15"

@@ -5,6 +5,7 @@ import ../rules/race { Race }
 import ./cabins
 import ./cables
 import ./camera { Camera, grip_of }
+import ./captions
 import ./chalk { Chalk }
 import ./city { Strip }
 import ./obstacles
@@ -32,6 +33,7 @@ pub fn Scene.draw(self, race: Race, terminus: Str, lag: F64) {
     weather.draw_hail(@chalk, camera, race.stones, lag)
     cabins.draw(@chalk, race.cabins, lag)
     for leg in race.course.legs { weather.draw_cloud(@chalk, camera, leg.storm) }
+    captions.draw(@chalk, race, lag)
     @chalk.roughen(camera.left, camera.top, camera.width, camera.height)
   })
 }

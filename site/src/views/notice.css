@@ -7,6 +7,13 @@
   padding: 0.2em 0.9em;
 }
 
+.notice :global(canvas) {
+  --height: clamp(2.6rem, min(13vh, 7vw + 1.6rem), 6.2rem);
+  flex: none;
+  width: calc(var(--height) * 15 / 11);
+  height: var(--height);
+}
+
 p {
   margin: 0;
   font-size: clamp(0.9rem, 1.4vw, 1.4rem);

@@ -4,6 +4,7 @@ import ../game
 import ../picture/backdrop
 import ../picture/camera { Camera }
 import ../picture/chalk { Chalk }
+import ../picture/passenger
 import ../picture/scene { Scene }
 
 // More pixels than this cost frames, and chalk doesn't need them.
@@ -16,6 +17,14 @@ pub view Slate() {
     role="img"
     aria-label="Four cable cars racing over La Paz in a hailstorm"
     on.mount={await paint_race(element)}
+  ></canvas>
+}
+
+pub view Passenger() {
+  <canvas
+    role="img"
+    aria-label="Your passenger, reading the paper"
+    on.mount={await paint_passenger(element)}
   ></canvas>
 }
 
@@ -35,6 +44,16 @@ fn paint_race(canvas: HTMLCanvasElement) {
   loop {
     _ = fit(canvas)
     scene.draw(game.race, game.route.terminus, game.lag)
+    _ = await Window.next_frame()
+  }
+}
+
+fn paint_passenger(canvas: HTMLCanvasElement) {
+  chalk = Chalk(canvas.get_context("2d") else return)
+  loop {
+    _ = fit(canvas)
+    chalk.begin(F64(canvas.width) / passenger.width)
+    passenger.draw(chalk, game.race.cabin(:red), game.race.tick)
     _ = await Window.next_frame()
   }
 }
