@@ -71,39 +71,39 @@ button.panel:hover {
 .countdown {
   position: absolute;
   top: 42%;
-  left: 50%;
+  left: 72%;
   margin: 0;
   translate: -50% 0;
   color: var(--yellow);
   font-size: 20vmin;
 }
 
+/* There's a pair of pads under each thumb. */
 .console {
   position: absolute;
-  inset: auto 1rem 1rem;
+  inset: auto 0.9rem 0.9rem;
   display: grid;
-  grid-template: "notice gauge lean pace" / minmax(0, 1fr) 26rem 8.2rem 8.2rem;
-  gap: 0.6rem;
+  grid-template: "lean gauge pace" / 8.4rem minmax(0, 28rem) 8.4rem;
+  justify-content: space-between;
+  align-items: end;
+  gap: 0.4rem;
   user-select: none;
   -webkit-user-select: none;
 }
 
-/* On a tablet or a phone, there's a pair of pads under each thumb. */
-@media (max-width: 1150px), (pointer: coarse) {
-  .console {
-    grid-template: ". notice ." "lean gauge pace" / 8.6rem minmax(0, 1fr) 8.6rem;
-    gap: 0.4rem;
-  }
+@media (max-width: 760px), (max-height: 480px) {
+  .console { font-size: 0.84rem; }
 }
 
 @media (max-width: 640px) {
-  .console {
-    grid-template: "notice notice" "gauge gauge" "lean pace" 5.2rem / 1fr 1fr;
-    font-size: 0.88rem;
-  }
+  .console { grid-template: "gauge gauge" "lean pace" / 1fr 1fr; }
+  .countdown { top: 55%; }
 }
 
 dialog.panel {
+  --background: var(--slate);
+  --card: var(--slate);
+  --popover: var(--slate);
   width: min(36rem, 100vw - 2rem);
   background: var(--slate);
 }
@@ -117,13 +117,24 @@ dialog h2 { font-size: 2.2rem; }
 
 dialog .row button {
   min-height: 2.75rem;
+  border: 2px solid var(--dust);
   border-radius: var(--wobble);
 }
 
 /* The results keep to the right, so that the cabins can be seen coming in. */
-dialog.arrivals { margin-right: max(1rem, (100vw - 36rem) / 8); }
+@media (min-width: 900px) {
+  dialog.arrivals { margin-right: calc((100vw - 36rem) / 8); }
+}
+
+@media (max-width: 640px), (max-height: 480px) {
+  dialog.panel { --spacing: 2.6px; }
+  dialog h2 { font-size: 1.6rem; }
+  dialog :is(th, td, p, p.farewell) { font-size: 0.88rem; }
+  dialog.arrivals table :is(th, td) { padding: 0.25rem 0.3rem; white-space: normal; }
+}
 
 .farewell {
+  color: inherit;
   font-size: 1.15rem;
   font-style: italic;
 }

@@ -5,7 +5,6 @@ import ./views/arrivals { Arrivals }
 import ./views/chalked { Chalked }
 import ./views/gauge { Gauge }
 import ./views/menu { Menu }
-import ./views/notice { Notice }
 import ./views/pads { Pads }
 import ./views/pause { Pause }
 import ./views/slate { Slate }
@@ -43,7 +42,6 @@ view Page() {
     if game.is_driving {
       <TopBar/>
       <div class="console">
-        <Notice/>
         <Gauge/>
         <Pads/>
       </div>

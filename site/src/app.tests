@@ -63,3 +63,15 @@ test "a bump costs dignity and no hail, and starting again forgets it" {
   tab.click("Start again")
   expect text_of(tab, ".place, .clock, .dignity, .load") == "4th|0:00.0|Dignity intact|0 stones"
 }
+
+test "on a phone, the panels fit the screen and leave the middle of it clear" {
+  tab = open_game()
+  board(tab)
+  for (width, height) in [(360, 740), (800, 370)] {
+    tab.resize(width, height)
+    for panel in tab.bounding_boxes(css(".panel")) {
+      expect panel.x >= 0.0 and panel.x + panel.width <= F64(width)
+      expect panel.y + panel.height < 0.25 * F64(height) or panel.y > 0.72 * F64(height)
+    }
+  }
+}

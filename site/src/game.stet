@@ -2,7 +2,6 @@
 import ./levers
 import ./records
 import ./rules/announcer { Announcer }
-import ./rules/cabin { Controls }
 import ./rules/lines { ticks_per_second }
 import ./rules/pilot
 import ./rules/race { Race }
@@ -84,7 +83,7 @@ fn play_tick() {
     :menu => play_demonstration()
     :counting(ticks) => @phase = if ticks > 1 { :counting(ticks - 1) } else { :racing }
     :racing => play_race()
-    :arrived => _ = @race.step(pilot.field(@race, Controls {}))
+    :arrived => _ = @race.step(pilot.field(@race, none))
   }
 }
 

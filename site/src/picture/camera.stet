@@ -26,7 +26,7 @@ pub data Camera { left: F64, top: F64, width: F64, height: F64, scale: F64 }
 pub fn Camera.new(x: F64, canvas_width: F64, canvas_height: F64) -> Camera {
   scale = min(canvas_width / least_width, canvas_height / least_height)
   (width, height) = (canvas_width / scale, canvas_height / scale)
-  headroom = 215.0 + (height - least_height) * 0.3
+  headroom = 235.0 + (height - least_height) * 0.3
   Camera { left: x - width * 0.4 + 150.0, top: slope * x - headroom, width, height, scale }
 }
 

@@ -38,7 +38,11 @@ pub fn drive(race: Race, cabin: Cabin) -> Controls {
   habits = habits_of(cabin.line).with_lead(cabin.x - race.cabin(:red).x)
   is_hurrying = scatter(race.tick / 50, Int(cabin.line), 100) < habits.haste
   pace = if is_hurrying { Pace.hurry } else { Pace.cruise }
-  outlook = race.course.outlook(cabin) else return Controls { pace }
+  outlook = race.course.outlook(cabin) else {
+    // On the home straight, the roof is cleared so that the cabin comes up to the platform.
+    return Controls { pace, lean: if cabin.load() > 0 { rocking(race.tick) } else { :upright } }
+  }
+
   is_distracted = scatter(outlook.obstacle.from, Int(cabin.line), 100) < habits.carelessness
   if is_distracted and cabin.x < outlook.obstacle.entry() { return Controls { pace } }
 
@@ -77,12 +81,16 @@ fn choose_lean(race: Race, cabin: Cabin, outlook: Outlook, habits: Habits) -> Le
   loads = outlook.loads
   is_close = outlook.obstacle.entry() - cabin.x < 720 * px
   if is_close and loads.has_ceiling() and cabin.load() > loads.most - habits.margin {
-    return if race.tick / 20 % 2 == 0 { :back } else { :forward }
+    return rocking(race.tick)
   }
 
   if cabin.load() < loads.least + habits.margin + 8 { return :upright }
   victim = race.cabins.first_where(other => is_within_spill(cabin, other)) else return :upright
   if victim.x > cabin.x { :forward } else { :back }
+}
+
+fn rocking(tick: Int) -> Lean {
+  if tick / 20 % 2 == 0 { :back } else { :forward }
 }
 
 fn is_within_spill(above: Cabin, below: Cabin) -> Bool {

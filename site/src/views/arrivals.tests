@@ -42,6 +42,7 @@ test "someone who only hurries comes last, and their time is kept" {
   rows = expected_rows()
   expect text_of(tab, "tbody td, tbody th") == rows.map(row => row.join("|")).join("|")
   expect text_of(tab, "h2") == "4th into Central" and tab.is_visible("Your best time yet!")
+  expect tab.bounding_box(css("table")).width < tab.bounding_box(css("dialog")).width
 
   tab.click("Next: Match Day")
   expect text_of(tab, ".clock") == "0:00.0" and tab.has_text(css(".route-map"), "Miraflores")

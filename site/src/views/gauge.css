@@ -25,6 +25,7 @@ p { margin: 0; }
 
 .safe {
   position: absolute;
+  z-index: 1;
   inset-block: -3px;
   border: 2px solid var(--green);
   border-radius: 3px;

@@ -27,11 +27,12 @@ header p {
   color: var(--yellow);
   font-size: clamp(1rem, 1.7vw, 1.45rem);
   font-style: italic;
+  text-wrap: balance;
 }
 
 .departures {
   padding: 3rem max(1.4rem, 50vw - 36rem) clamp(1.4rem, 4vh, 2.5rem);
-  background: linear-gradient(transparent, var(--wiped) 3rem);
+  background: linear-gradient(transparent, var(--wiped) 3rem 50%, transparent);
 }
 
 .lessons {

@@ -8,7 +8,7 @@
 }
 
 .notice :global(canvas) {
-  --height: clamp(2.6rem, min(13vh, 7vw + 1.6rem), 6.2rem);
+  --height: clamp(2.6rem, min(12vh, 7vw + 1.6rem), 5.4rem);
   flex: none;
   width: calc(var(--height) * 15 / 11);
   height: var(--height);
@@ -16,6 +16,6 @@
 
 p {
   margin: 0;
-  font-size: clamp(0.9rem, 1.4vw, 1.4rem);
+  font-size: clamp(0.85rem, 1.45vw, 1.4rem);
   font-style: italic;
 }

@@ -1,26 +1,27 @@
 .top-bar {
   position: absolute;
   inset: 0 0 auto;
-  display: flex;
-  flex-wrap: wrap;
-  align-items: center;
-  gap: 0.5rem 0.7rem;
-  padding: 1rem 1rem 1.2rem 1.3rem;
+  display: grid;
+  grid-template:
+    "place figures notice buttons"
+    "map map notice buttons" 1fr
+    / auto minmax(9rem, 1fr) minmax(0, 38rem) auto;
+  align-items: start;
+  gap: 0.2rem 0.6rem;
+  padding: 0.9rem 0.9rem 1.2rem 1.3rem;
   background: linear-gradient(var(--wiped) 55%, transparent);
 }
 
 p { margin: 0; }
 
 .place {
-  min-width: 2.1em;
+  grid-area: place;
+  width: 2.1em;
   color: var(--red);
   font-size: 2.8rem;
 }
 
-.place + div {
-  min-width: 9.5rem;
-  margin-right: auto;
-}
+.figures { grid-area: figures; }
 
 .clock {
   font-size: 1.35rem;
@@ -34,11 +35,12 @@ p { margin: 0; }
 }
 
 .route-map {
+  grid-area: map;
   display: flex;
-  flex: 1;
   align-items: center;
   gap: 0.9rem;
-  margin-inline: 4vw 10vw;
+  max-width: 28rem;
+  margin-left: 0.7rem;
   white-space: nowrap;
 }
 
@@ -70,14 +72,22 @@ button {
   height: 2.75rem;
 }
 
-@media (max-width: 640px) {
-  .place { font-size: 2rem; }
-  .place + div { min-width: 0; }
-  .route-map { order: 1; flex-basis: 100%; margin: 0; }
+.buttons {
+  grid-area: buttons;
+  display: flex;
+  gap: 0.4rem;
 }
 
-@media (max-height: 480px) {
-  .top-bar { padding-block: 0.5rem; }
+@media (max-width: 640px), (max-height: 480px) {
+  .top-bar { grid-template-columns: auto 1fr minmax(0, 22rem) auto; background: none; }
   .place { font-size: 2rem; }
   .clock { font-size: 1rem; }
+  .dignity, .route-map { font-size: 0.84rem; }
+}
+
+@media (max-width: 640px) {
+  .top-bar {
+    grid-template: "place figures buttons" "map map map" "notice notice notice" / auto 1fr auto;
+    padding-left: 0.9rem;
+  }
 }

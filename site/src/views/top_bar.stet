@@ -4,24 +4,27 @@ import ../game
 import ../picture/chalk { color_of }
 import ../rules/wording
 import ./chalked { Chalked }
+import ./notice { Notice }
 
 pub view TopBar() {
   <div class="top-bar">
     <p class="place"><Chalked text={wording.ordinal(game.race.place(:red))}/></p>
-    <div>
+    <div class="figures">
       <p class="clock">{wording.clock(game.race.tick)}</p>
       <p class="dignity">"Dignity {wording.dignity(game.race.cabin(:red).bumps)}"</p>
     </div>
     <RouteMap/>
-    <button class="plain panel" aria-label="Pause" on.click={game.pause()}>
-      <Icon name={icons.pause}/>
-    </button>
+    <Notice/>
+    <div class="buttons">
+      <button class="plain panel" aria-label="Pause" on.click={game.pause()}>
+        <Icon name={icons.pause}/>
+      </button>
+    </div>
   </div>
 }
 
 view RouteMap() {
   <div class="route-map" aria-hidden="true">
-    "El Alto"
     <div class="track">
       for cabin in game.race.cabins key cabin.line {
         <i
