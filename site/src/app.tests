@@ -75,3 +75,13 @@ test "on a phone, the panels fit the screen and leave the middle of it clear" {
     }
   }
 }
+
+test "the sound stays off after a reload" {
+  tab = open_game()
+  tab.press("enter")
+  expect tab.attribute("Sound", "aria-pressed") == "true"
+  tab.click("Sound")
+  tab.reload()
+  tab.press("enter")
+  expect tab.attribute("Sound", "aria-pressed") == "false"
+}

@@ -6,6 +6,7 @@ import ./rules/lines { ticks_per_second }
 import ./rules/pilot
 import ./rules/race { Race }
 import ./rules/routes { Route }
+import ./sound
 
 // After a longer gap between frames than this, the race slows down and doesn't jump.
 const longest_frame_ms = 250.0
@@ -33,6 +34,7 @@ pub live countdown: Int? = if @phase is :counting(ticks) {
 }
 
 pub fn start(chosen: Route) {
+  sound.wake()
   @route = chosen
   seed = Random.below(1_000_000_000)
   @race = Race(chosen.course(seed))
@@ -81,10 +83,15 @@ task keep_time {
 fn play_tick() {
   match @phase {
     :menu => play_demonstration()
-    :counting(ticks) => @phase = if ticks > 1 { :counting(ticks - 1) } else { :racing }
+    :counting(ticks) => count_down(ticks)
     :racing => play_race()
     :arrived => _ = @race.step(pilot.field(@race, none))
   }
+}
+
+fn count_down(ticks: Int) {
+  if ticks % ticks_per_count == 0 or ticks == 1 { sound.count(ticks == 1) }
+  @phase = if ticks > 1 { :counting(ticks - 1) } else { :racing }
 }
 
 fn play_demonstration() {
@@ -94,8 +101,13 @@ fn play_demonstration() {
 }
 
 fn play_race() {
+  load_before = @race.cabin(:red).load()
   events = @race.step(pilot.field(@race, levers.controls()))
-  _ = @announcer.listen(events, not @race.cabin(:red).has_room())
+  load = @race.cabin(:red).load()
+  if load > load_before { sound.patter(load) }
+  if load < load_before { sound.spill() }
+  if events.any(event => event is :bumped(:red, _)) { sound.bump() }
+  if @announcer.listen(events, not @race.cabin(:red).has_room()) { sound.chime() }
   if events.has(:arrived(:red)) { arrive() }
 }
 
@@ -103,4 +115,5 @@ fn arrive() {
   @phase = :arrived
   @is_record = records.submit(@route, @race.tick)
   levers.release_all()
+  sound.fanfare()
 }

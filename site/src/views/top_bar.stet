@@ -3,6 +3,7 @@ import icons { Icon }
 import ../game
 import ../picture/chalk { color_of }
 import ../rules/wording
+import ../sound
 import ./chalked { Chalked }
 import ./notice { Notice }
 
@@ -16,6 +17,14 @@ pub view TopBar() {
     <RouteMap/>
     <Notice/>
     <div class="buttons">
+      <button
+        class="plain panel"
+        aria-label="Sound"
+        aria-pressed={sound.is_on}
+        on.click={sound.toggle()}
+      >
+        <Icon name={if sound.is_on { icons.volume_2 } else { icons.volume_x }}/>
+      </button>
       <button class="plain panel" aria-label="Pause" on.click={game.pause()}>
         <Icon name={icons.pause}/>
       </button>
