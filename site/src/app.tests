@@ -85,3 +85,20 @@ test "the sound stays off after a reload" {
   tab.press("enter")
   expect tab.attribute("Sound", "aria-pressed") == "false"
 }
+
+test "R starts the race again, and a held key stays held" {
+  tab = open_game()
+  board(tab, position: 4)
+  tab.key_down("up")
+  wait_for(tab, ".clock", "0:01.")
+  tab.press("r")
+  expect text_of(tab, ".clock, .console [aria-pressed=true], .countdown") == "0:00.0|Hurry|3"
+}
+
+test "saved times that can't be read don't stop the game, and nor do random clicks" {
+  set_time_limit(120s)
+  tab = open_game()
+  tab.store(:local, "records", `{"best_ticks":{"commute":-5}}`)
+  expect tab.count(css("nav button")) == 4 and tab.count(css("nav em")) == 0
+  tab.run_random_steps(20)
+}
