@@ -5,7 +5,6 @@
   align-content: center;
   gap: 0.35em 0.6em;
   padding: 0.5em 0.9em;
-  white-space: nowrap;
 }
 
 p { margin: 0; }
