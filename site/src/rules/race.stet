@@ -41,7 +41,7 @@ pub fn Race.arrival_tick(self, line: Line) -> Int? {
   @arrivals.first_where(arrival => arrival.line == line)?.tick
 }
 
-// How many of this line's spilled stones have landed on other cabins.
+// How many of this line's spilled stones landed on other cabins while it was still racing.
 pub fn Race.delivered_by(self, line: Line) -> Int { @deliveries.get(line) else 0 }
 
 pub fn Race.is_over(self) -> Bool { @arrivals.size == @cabins.size }
@@ -141,7 +141,7 @@ fn Race.let_hail_fall(edit self, edit events: List<Event>) {
     stone = before.moved()
     if stone.land(edit @cabins) is some(at) {
       if stone.source is :roof(from) and from != @cabins[at].line {
-        @deliveries.get_or_insert(from, 0) += 1
+        if @arrival_tick(from) is none { @deliveries.get_or_insert(from, 0) += 1 }
         events.push(:showered(from, @cabins[at].line))
       }
     } else if @course.landing_place(stone) is some(kind) {

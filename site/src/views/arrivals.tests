@@ -22,7 +22,9 @@ fn expected_rows() -> List<List<Text>> {
   while not race.is_over() {
     for event in race.step(pilot.field(race, Controls { pace: :hurry })) {
       if event is :bumped(line, _) { bumps[Int(line)] += 1 }
-      if event is :showered(line, _) { delivered[Int(line)] += 1 }
+      if event is :showered(line, _) and race.arrival_tick(line) is none {
+        delivered[Int(line)] += 1
+      }
     }
   }
 
@@ -39,7 +41,11 @@ test "someone who only hurries comes last, and their time is kept" {
   set_time_limit(120s)
   tab = open_game()
   hurry_to_central(tab)
+
+  // The figures stay as they are while the cabin clears its roof in the station.
+  wait(5s)
   rows = expected_rows()
+  expect rows[3][0] == "4th You" and rows[3][3] == "0"
   expect text_of(tab, "tbody td, tbody th") == rows.map(row => row.join("|")).join("|")
   expect text_of(tab, "h2") == "4th into Central" and tab.is_visible("Your best time yet!")
   expect tab.bounding_box(css("table")).width < tab.bounding_box(css("dialog")).width
