@@ -3,7 +3,7 @@ import test_tabs { BrowserTab, becomes_true, css, open_blank_tab, wait }
 // At this size, one of the picture's pixels is one of the screen's. A frame is twelve ticks.
 pub fn open_game() -> BrowserTab {
   tab = open_blank_tab()
-  tab.resize(1000, 790)
+  tab.resize(1000, 860)
   tab.visit("/")
   tab.set_frame_rate(5)
   tab

@@ -8,7 +8,7 @@ pub const slope = 0.08
 
 // The least of the slate that any screen shows.
 const least_width = 700.0
-const least_height = 790.0
+const least_height = 860.0
 
 pub fn pixels(length: Int) -> F64 { F64(length) / F64(px) }
 

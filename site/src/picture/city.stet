@@ -24,7 +24,7 @@ pub fn far_strip() -> Strip {
 }
 
 pub fn near_strip() -> Strip {
-  Strip { image: paint_strip(1.0, 7, 0.55), depth: 330.0, nearness: 1.0 }
+  Strip { image: paint_strip(1.0, 7, 0.55), depth: 365.0, nearness: 1.0 }
 }
 
 pub fn Strip.draw(self, chalk: Chalk, camera: Camera) {

@@ -57,7 +57,7 @@ test "the dots on the roof, the sag and the gauge all agree" {
 test "with reduced motion, the cabins behind the menu wait in the station" {
   tab = open_blank_tab()
   tab.set_reduced_motion(true)
-  tab.resize(1000, 790)
+  tab.resize(1000, 860)
   tab.visit("/")
   tab.set_frame_rate(5)
   station_roof = tab.color_at(css("#race"), 200.0, 180.0)
