@@ -27,11 +27,11 @@ The proofs are about calls that return. They don't show that the code never pani
 
 **Spilled hail really falls, and weighs on whatever catches it.**
 - Proved: every stone that has left a cloud is counted on a roof, in the air or on the ground. A stone that's rocked off a roof goes into the air, and goes down each time it's moved. If a roof with room is in its way, exactly one such cabin gains it and sinks, and no other changes.
-- Only tested: what counts as in its way, that no stone slips through a roof between ticks, and that a spill reaches the cabin below before it's counted as on the ground.
+- Only tested: what counts as in its way, that no stone slips through a roof between ticks, and that the race moves each stone and tries it on the roofs before it's counted as on the ground.
 
 **There's enough hail before each low passage.**
 - Proved, for every course that can be built: each low passage has a storm before it, with no tank, band or match in between. Every beat of the storm drops a stone toward any cabin in the thick of it, and the thick is so wide that one stone a beat, at lingering speed, takes an empty cabin under the passage on any cable. An empty cabin clears every other obstacle. A load that's worked out as safe for an obstacle doesn't touch it.
-- Only tested: that enough of those stones land on your roof with rivals in the way, which is played out on generated courses, and that the gauge shows the safe loads.
+- Only tested: that the race sets those stones falling and enough of them land on your roof with rivals in the way, which is played out on generated courses, and that the gauge shows the safe loads.
 
 **A bump costs only time and a little dignity.**
 - Proved: a bump stops the cabin for a moment and adds one to its count, and changes nothing else about it. Driving into anything takes no hail and no ground from anyone. On each tick of travel, a cabin either moves forward or gets nearer the end of that stop.

@@ -14,6 +14,11 @@ fn is_white(tab: BrowserTab, x: F64, y: F64) -> Bool {
   })
 }
 
+fn is_red(tab: BrowserTab, x: F64, y: F64) -> Bool {
+  color = tab.color_at(css("#race"), x, y)
+  color.r > 120 and color.r > color.g + 50 and color.a > 200
+}
+
 // Counts the dots in a triangle that stands on a roof at the height `roof`.
 fn stones_on(tab: BrowserTab, roof: F64) -> Int {
   var count = 0
@@ -30,8 +35,7 @@ fn stones_on(tab: BrowserTab, roof: F64) -> Int {
 // The lowest red pixel under the middle of the player's cabin.
 fn floor_height(tab: BrowserTab) -> F64 {
   for y in reverse 340..460 {
-    color = tab.color_at(css("#race"), 250.0, F64(y))
-    if color.r > 120 and color.r > color.g + 50 and color.a > 200 { return F64(y) }
+    if is_red(tab, 250.0, F64(y)) { return F64(y) }
   }
 
   panic("the cabin isn't there")
@@ -52,6 +56,17 @@ test "the dots on the roof, the sag and the gauge all agree" {
   expect stones > 15
   expect stones_on(tab, grip + 58.0) == stones
   expect floor_height(tab).is_near(grip + 121.0, 2.0)
+}
+
+test "the roof dips toward the newer of two keys, so the floor swings the other way" {
+  tab = open_game()
+  board(tab)
+  for (key, swung_to) in [("right", -47.0), ("left", 47.0)] {
+    tab.key_down(key)
+    wait(600ms)
+    expect [330.0, 332.0, 334.0].any(y => is_red(tab, 250.0 + swung_to, y))
+    expect not [330.0, 332.0, 334.0].any(y => is_red(tab, 250.0 - swung_to, y))
+  }
 }
 
 test "with reduced motion, the cabins behind the menu wait in the station" {
