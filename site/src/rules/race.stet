@@ -67,6 +67,7 @@ pub fn Race.step(edit self, controls: [Controls]) -> List<Event> {
 
   @release_hail()
   @let_hail_fall(edit events)
+  @count_deliveries(events)
   events
 }
 
@@ -141,7 +142,6 @@ fn Race.let_hail_fall(edit self, edit events: List<Event>) {
     stone = before.moved()
     if stone.land(edit @cabins) is some(at) {
       if stone.source is :roof(from) and from != @cabins[at].line {
-        if @arrival_tick(from) is none { @deliveries.get_or_insert(from, 0) += 1 }
         events.push(:showered(from, @cabins[at].line))
       }
     } else if @course.landing_place(stone) is some(kind) {
@@ -155,4 +155,12 @@ fn Race.let_hail_fall(edit self, edit events: List<Event>) {
   }
 
   @stones = falling
+}
+
+fn Race.count_deliveries(edit self, events: [Event]) {
+  for event in events {
+    if event is :showered(from, _) and @arrival_tick(from) is none {
+      @deliveries.get_or_insert(from, 0) += 1
+    }
+  }
 }
