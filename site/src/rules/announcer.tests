@@ -1,3 +1,5 @@
+import ./obstacle { Kind }
+
 fn stay_quiet(edit announcer: Announcer, ticks: Int) {
   for _ in 0..ticks { expect not announcer.listen([], false) }
 }
@@ -26,4 +28,16 @@ test "after eight quiet seconds, service is operating normally" {
   var announcer = Announcer(0)
   stay_quiet(edit announcer, 479)
   expect announcer.listen([], false) and announcer.words == "Service is operating normally."
+}
+
+test "your spill on a tank, the band or the pitch is announced, and a rival's isn't" {
+  (kind, words) = each(
+    (Kind.tank, "The neighborhood's water has been delivered early."),
+    (Kind.band, "The tuba is now served chilled."),
+    (Kind.football, "The pitch has been refreshed, at no cost to either side."),
+  )
+  var announcer = Announcer(0)
+  stay_quiet(edit announcer, 240)
+  expect not announcer.listen([:sprinkled(:blue, kind)], false)
+  expect announcer.listen([:sprinkled(:red, kind)], false) and announcer.words == words
 }

@@ -27,9 +27,26 @@ pub fn Course.blocker(self, cabin: Cabin) -> Obstacle? {
   leg.obstacles.first_where(obstacle => obstacle.blocks(cabin))
 }
 
-// The tank, stage or pitch that a stone has come down on. That's about a person's height below the
-// top of the obstacle.
+// The water, the stage and the pitch are about a person's height below the top of their obstacle.
+pub spec fn has_come_down_on(stone: Stone, obstacle: Obstacle) -> Bool {
+  obstacle.kind is :tank | :band | :football
+    and 0 <= stone.x - obstacle.from <= obstacle.kind.width
+    and stone.depth - obstacle.edge > 50 * px
+}
+
+// The tank, stage or pitch that a stone has come down on.
 pub fn Course.landing_place(self, stone: Stone) -> Kind? {
+  // No hail falls through one of them, and none stops anywhere else.
+  claim (result is none) == every leg in @legs {
+    every obstacle in leg.obstacles { not has_come_down_on(stone, obstacle) }
+  }
+
+  claim if result is some(kind) {
+    any leg in @legs {
+      any obstacle in leg.obstacles { obstacle.kind == kind and has_come_down_on(stone, obstacle) }
+    }
+  }
+
   leg = try @leg_at(stone.x)
   leg.obstacles.first_where(it => {
     not it.kind.is_low and it.from <= stone.x <= it.to() and stone.depth > it.edge + 50 * px

@@ -1,4 +1,6 @@
+import ./cabin { Source }
 import ./helpers { loaded }
+import ./leg { Layout }
 import ./routes { Route }
 
 // Plays with the same controls for every cabin, and returns all that happened.
@@ -57,4 +59,46 @@ test "the standings go by distance, and then by the order of arrival" {
 
   // Reaching 3.4 pixels a tick takes 48 ticks and 82.32 pixels, and the other 317.68 take 94.
   expect race.arrival_tick(:red) == 142
+}
+
+// Drops a stone onto a course's second leg, far from any cabin, and returns what happens and the
+// last depth at which it's in the air. Both `x` and that depth are in pixels.
+fn drop_onto(layout: Layout, x: Int, source: Source) -> (List<Event>, Int) {
+  var course = Course()
+  course.add(:dash(:tank), 0)
+  course.add(layout, 0)
+  var race = Race {
+    course,
+    cabins: Line.all.map(line => Cabin(line, -9000 * px)),
+    stones: [Stone { x: (2200 + x) * px, depth: 0, source }],
+    hailed: 1,
+  }
+
+  var events = List<Event>(), depth = 0
+  while not race.stones.is_empty() {
+    depth = race.stones[0].depth / px
+    events.append(play(edit race, Controls {}, 1))
+  }
+
+  (events, depth)
+}
+
+// A stone falls 5.4 pixels a tick. Each of these ends at 2110 and has its top 255 down.
+test "a spill stops on a tank, the band or the pitch, and falls to the street beside them" {
+  (kind, from) = each((Kind.tank, 2000), (Kind.band, 1870), (Kind.football, 1730))
+  layout = Layout.dip(:laundry, kind)
+  for x in [from, 2110] {
+    expect drop_onto(layout, x, :roof(:green)) == ([:sprinkled(:green, kind)], 302)
+  }
+
+  for x in [from - 1, 2111] { expect drop_onto(layout, x, :roof(:green)) == ([], 534) }
+}
+
+test "hail from the sky stops on the pitch too, and is nobody's doing" {
+  expect drop_onto(:dash(:football), 1800, :sky) == ([], 302)
+}
+
+test "a spill falls through a crossing, and into the tank under a needle" {
+  expect drop_onto(:needle(:wires), 1170, :roof(:red)) == ([], 534)
+  expect drop_onto(:needle(:wires), 1200, :roof(:red)) == ([:sprinkled(:red, :tank)], 361)
 }
