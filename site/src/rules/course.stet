@@ -3,7 +3,7 @@ import ./cabin { Cabin }
 import ./hail { Stone }
 import ./leg { Layout, Leg, Severity }
 import ./lines { px, span }
-import ./obstacle { Kind, Loads, Obstacle }
+import ./obstacle { Kind, Loads, Obstacle, touches }
 
 // The clear run from the last pylon to the finish.
 const home_straight = 500 * px
@@ -21,8 +21,19 @@ pub fn Course.finish(self) -> Int { @legs.size * span + home_straight }
 
 pub fn Course.leg_at(self, x: Int) -> read Leg? { @legs.get(x.floor_div(span)) }
 
-// The obstacle that the cabin is touching.
+pub spec fn Course.has(self, obstacle: Obstacle) -> Bool {
+  any leg in @legs { leg.obstacles.has(obstacle) }
+}
+
+// The obstacle that the cabin is touching. There's never more than one.
 pub fn Course.blocker(self, cabin: Cabin) -> Obstacle? {
+  claim if result is some(obstacle) { @has(obstacle) and touches(cabin, obstacle) }
+  claim every leg in @legs {
+    every obstacle in leg.obstacles {
+      if touches(cabin, obstacle) { result == obstacle }
+    }
+  }
+
   leg = try @leg_at(cabin.x)
   leg.obstacles.first_where(obstacle => obstacle.blocks(cabin))
 }

@@ -1,8 +1,19 @@
-import ./cabin { Cabin }
+import random { Rng }
+import ./cabin { Cabin, Controls, Pace }
 import ./lines { Line }
+import ./swing { Lean }
 
 pub fn loaded(line: Line, x: Int, load: Int) -> Cabin {
   var cabin = Cabin(line, x)
   for _ in 0..load { cabin.receive(:sky) }
   cabin
+}
+
+// Drivers who each try something else about three times a second.
+pub fn fidget(edit controls: [Controls], edit rng: Rng) {
+  for edit held in controls {
+    if rng.below(20) == 0 {
+      held = Controls { pace: Pace.all[rng.below(3)], lean: Lean.all[rng.below(3)] }
+    }
+  }
 }

@@ -43,6 +43,12 @@ pub type Leg {
       }
     }
   }
+  // A cabin is never level with two things to pass under, or with two to pass over.
+  claim every a in @obstacles {
+    every b in @obstacles {
+      a == b or a.kind.is_low != b.kind.is_low or a.exit() < b.entry() or b.exit() < a.entry()
+    }
+  }
 
 pub fn Leg.new(start: Int, layout: Layout, severity: Severity) -> Leg {
   claim result.start == start

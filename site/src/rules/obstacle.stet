@@ -21,7 +21,17 @@ pub fn Obstacle.to(self) -> Int { @from + @kind.width }
 pub fn Obstacle.entry(self) -> Int { @from - half_width }
 pub fn Obstacle.exit(self) -> Int { @to() + half_width }
 
+// Some of the cabin, from its grip to its floor, is inside the obstacle.
+pub spec fn touches(cabin: Cabin, obstacle: Obstacle) -> Bool {
+  grip = cabin.line.rest_depth(cabin.x) + cabin.heap.size * sag_per_stone
+  cabin.x + half_width >= obstacle.from
+    and cabin.x - half_width <= obstacle.from + obstacle.kind.width
+    and if obstacle.kind.is_low { grip < obstacle.edge } else { grip + floor_drop > obstacle.edge }
+}
+
 pub fn Obstacle.blocks(self, cabin: Cabin) -> Bool {
+  claim result == touches(cabin, self)
+
   if not (@entry() <= cabin.x <= @exit()) { return false }
   if @kind.is_low { cabin.depth() < @edge } else { cabin.depth() + floor_drop > @edge }
 }

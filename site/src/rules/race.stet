@@ -1,9 +1,11 @@
 // A race: four cabins, the hail in the air, and what happens in one tick.
-import ./cabin { Cabin, Controls, carried }
+import ./cabin { Cabin, Controls, carried, stall_ticks }
 import ./course { Course }
 import ./hail { Stone, ground_depth, spilled_from }
 import ./lines { Line, px }
-import ./obstacle { Kind, Obstacle }
+import ./obstacle { Kind, Obstacle, touches }
+
+part bump_claims
 
 // Storms that are further than this from every cabin are out of sight, and aren't simulated.
 pub const storm_horizon = 2000 * px
@@ -30,6 +32,15 @@ pub type Race {
 }
   // Every stone that has left a cloud is on a roof, in the air or on the ground.
   claim @hailed == carried(@cabins) + @stones.size + @grounded
+  // Each line has one cabin, which has arrived once it has reached the finish.
+  claim @cabins.size == Line.all.size
+  claim every at, cabin in @cabins { Int(cabin.line) == at }
+  claim every cabin in @cabins {
+    (cabin.x >= @course.finish()) == any arrival in @arrivals { arrival.line == cabin.line }
+  }
+  // A cabin has had one bump for each obstacle that it has hit, and none is counted twice.
+  claim every cabin in @cabins { cabin.bumps == @collisions.count(it => it.0 == cabin.line) }
+  claim every later, collision in @collisions { not @collisions[..later].has(collision) }
 
 pub fn Race.new(take course: Course) -> Race {
   Race { course, cabins: Line.all.map(line => Cabin(line, line.berth - 300 * px)) }
@@ -58,17 +69,33 @@ pub fn Race.place(self, line: Line) -> Int {
 
 // Plays one tick. `controls` has an item for each cabin.
 pub fn Race.step(edit self, controls: [Controls]) -> List<Event> {
+  require controls.size == @cabins.size
+  claim @tick == old @tick + 1 and identical(@course, old @course)
+  claim every at in 0..@cabins.size { is_bumped_fairly(old self, self, at) }
+  claim every cabin in old @cabins { remembers_touches(old self, self, cabin) }
+
   var events = List<Event>()
   @tick += 1
-  for at, wanted in controls {
-    @drive(at, wanted, edit events)
-    @rock(at, wanted)
-  }
-
+  @drive_all(controls, edit events)
+  @rock_all(controls)
   @release_hail()
   @let_hail_fall(edit events)
   @count_deliveries(events)
   events
+}
+
+fn Race.drive_all(edit self, controls: [Controls], edit events: List<Event>) {
+  require controls.size == @cabins.size
+  claim every at in 0..@cabins.size { is_bumped_fairly(old self, self, at) }
+  claim every cabin in old @cabins { remembers_touches(old self, self, cabin) }
+
+  for at, wanted in controls {
+    invariant every done in 0..at { is_bumped_fairly(old self, self, done) }
+    invariant every done in 0..at { remembers_touches(old self, self, (old @cabins)[done]) }
+    invariant every next in at..@cabins.size { is_left_alone(old self, self, next) }
+
+    @drive(at, wanted, edit events)
+  }
 }
 
 fn Race.drive(edit self, at: Int, controls: Controls, edit events: List<Event>) {
@@ -77,6 +104,10 @@ fn Race.drive(edit self, at: Int, controls: Controls, edit events: List<Event>) 
   claim every i, before in old @cabins {
     @cabins[i].heap == before.heap and @cabins[i].x >= before.x
   }
+
+  claim is_bumped_fairly(old self, self, at)
+  claim remembers_touches(old self, self, (old @cabins)[at])
+  claim every other in 0..@cabins.size { other == at or is_left_alone(old self, self, other) }
 
   line = @cabins[at].line
   if @arrival_tick(line) is not none {
@@ -95,7 +126,13 @@ fn Race.drive(edit self, at: Int, controls: Controls, edit events: List<Event>) 
 
   from = @cabins[at].x
   @cabins[at].travel(controls.pace, blocker is not none)
-  @note_progress(line, from, @cabins[at].x, edit events)
+  to = @cabins[at].x
+  if to >= @course.finish() {
+    @arrivals.push(Arrival { line, tick: @tick })
+    events.push(:arrived(line))
+  }
+
+  @note_clearance(line, from, to, edit events)
 }
 
 fn roll_in(edit cabin: Cabin, stop: Int) {
@@ -106,17 +143,16 @@ fn roll_in(edit cabin: Cabin, stop: Int) {
   }
 }
 
-fn Race.note_progress(edit self, line: Line, from: Int, to: Int, edit events: List<Event>) {
+fn Race.note_clearance(self, line: Line, from: Int, to: Int, edit events: List<Event>) {
   if @course.leg_at(from) is some(leg)
       and leg.obstacles.first_where(it => from <= it.exit() < to) is some(obstacle)
       and not @collisions.has((line, obstacle)) {
     events.push(:cleared(line, obstacle.kind))
   }
+}
 
-  if to >= @course.finish() {
-    @arrivals.push(Arrival { line, tick: @tick })
-    events.push(:arrived(line))
-  }
+fn Race.rock_all(edit self, controls: [Controls]) {
+  for at, wanted in controls { @rock(at, wanted) }
 }
 
 fn Race.rock(edit self, at: Int, controls: Controls) {

@@ -1,6 +1,7 @@
+import random
 import ./cabin { Source }
-import ./helpers { loaded }
-import ./leg { Layout }
+import ./helpers { fidget, loaded }
+import ./leg { Layout, Severity }
 import ./routes { Route }
 
 // Plays with the same controls for every cabin, and returns all that happened.
@@ -48,6 +49,32 @@ test "a cabin that only hurries bumps each obstacle at most once, and still arri
   expect bumps > 0 and bumps == race.cabin(:red).bumps
   expect bumps + events.count(event => event is :cleared(:red, _)) == 7
   expect events.count(event => event == :arrived(:red)) == 1
+}
+
+test "however they drive, every cabin hears of each obstacle once, and then arrives" (
+  layout: Layout,
+  severity: Severity,
+  seed: Int,
+) {
+  set_time_limit(5m)
+  var course = Course()
+  course.add(layout, severity)
+  var race = Race(course), rng = random.new(seed), controls = [Controls {}; 4]
+  var events = List<Event>()
+  while not race.is_over() {
+    fidget(edit controls, edit rng)
+    events.append(race.step(controls))
+  }
+
+  for cabin in race.cabins {
+    line = cabin.line
+    expect Kind.all.sum(kind => events.count(it => it == :bumped(line, kind))) == cabin.bumps
+    expect events.count(it => it == :arrived(line)) == 1
+    for kind in Kind.all {
+      expect events.count(it => it == :bumped(line, kind) or it == :cleared(line, kind))
+        == race.course.legs[0].obstacles.count(it => it.kind == kind)
+    }
+  }
 }
 
 test "the standings go by distance, and then by the order of arrival" {

@@ -1,0 +1,46 @@
+// What a tick of the race promises about bumps. None of this runs.
+part of race
+
+// The cabin is touching an obstacle that hasn't bumped it yet.
+pub spec fn Race.is_running_into_something(self, cabin: Cabin) -> Bool {
+  any leg in @course.legs {
+    any obstacle in leg.obstacles {
+      touches(cabin, obstacle) and not @collisions.has((cabin.line, obstacle))
+    }
+  }
+}
+
+// The cabin at `at` is bumped if it runs into something, and not otherwise. Until it arrives,
+// nothing else stops it.
+pub spec fn is_bumped_fairly(before: Race, after: Race, at: Int) -> Bool {
+  require 0 <= at < before.cabins.size
+
+  (was, now) = (before.cabins[at], after.cabins[at])
+  if before.is_running_into_something(was) {
+    now.bumps == was.bumps + 1 and now.stall == stall_ticks - 1 and now.x == was.x
+  } else if was.x >= before.course.finish() {
+    now.bumps == was.bumps and now.x >= was.x
+  } else if was.stall > 0 {
+    now.bumps == was.bumps and now.stall == was.stall - 1 and now.x == was.x
+  } else {
+    now.bumps == was.bumps and now.stall == 0 and now.x > was.x
+  }
+}
+
+// The race remembers just what the cabin has touched, so nothing bumps it twice.
+pub spec fn remembers_touches(before: Race, after: Race, cabin: Cabin) -> Bool {
+  every obstacle: Obstacle {
+    after.collisions.has((cabin.line, obstacle))
+      == (before.collisions.has((cabin.line, obstacle))
+        or (before.course.has(obstacle) and touches(cabin, obstacle)))
+  }
+}
+
+spec fn is_left_alone(before: Race, after: Race, at: Int) -> Bool {
+  require 0 <= at < before.cabins.size
+
+  line = before.cabins[at].line
+  identical(after.cabins[at], before.cabins[at]) and every obstacle: Obstacle {
+    after.collisions.has((line, obstacle)) == before.collisions.has((line, obstacle))
+  }
+}
