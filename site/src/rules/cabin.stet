@@ -50,6 +50,10 @@ pub fn Cabin.load(self) -> Int { @heap.size }
 
 pub spec fn carried(cabins: [Cabin]) -> Int { cabins.sum(cabin => cabin.heap.size) }
 
+pub spec fn Cabin.differs_only_in_heap(self, other: Cabin) -> Bool {
+  identical(self, Cabin { ..other, heap: @heap })
+}
+
 pub fn Cabin.sag(self) -> Int { @load() * sag_per_stone }
 
 // The depth at which the cabin grips its cable.

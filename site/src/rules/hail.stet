@@ -1,6 +1,6 @@
 // Hailstones in the air. Every dot of hail in the picture is one of these, and a roof only ever
 // gains a stone by being in its way.
-import ./cabin { Cabin, Source, carried, half_width }
+import ./cabin { Cabin, Source, carried, floor_drop, half_width }
 import ./lines { px }
 
 const gravity = 22
@@ -34,6 +34,7 @@ pub fn Stone.moved(self) -> Stone {
 // lean aims it at whoever is just ahead or just behind.
 pub fn spilled_from(cabin: Cabin, tick: Int) -> Stone {
   claim result.depth >= cabin.roof_depth() + catching_reach and result.fall >= 0
+  claim result.depth <= cabin.depth() + floor_drop and (result.x - cabin.x).abs() == half_width
   claim result.source == :roof(cabin.line)
 
   side = if cabin.swing.tilt > 0 { 1 } else { -1 }

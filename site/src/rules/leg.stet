@@ -22,7 +22,7 @@ pub type Leg {
   pub readonly storm: Storm,
   pub readonly obstacles: List<Obstacle>,
 }
-  claim @start <= @storm.from
+  claim @start + 300 * px <= @storm.from and @storm.to() < @start + span
   claim every obstacle in @obstacles {
     @storm.to() < obstacle.entry() and obstacle.exit() < @start + span
   }

@@ -40,6 +40,12 @@ pub fn Line.rest_depth(self, x: Int) -> Int {
   (@depth_at_pylon(pylon) * (span - along) + @depth_at_pylon(pylon + 1) * along) / span
 }
 
+// A cable is so nearly level that no tick's travel lifts a cabin by more than half a pixel.
+pub proof fn cables_are_gentle(line: Line, from: Int, to: Int) {
+  require 0 <= to - from <= 10 * px
+  claim line.rest_depth(to) >= line.rest_depth(from) - px / 2
+}
+
 expect Line.red.rest_depth(0) == 0
 expect Line.red.rest_depth(span + span / 2) == 48 * px
 

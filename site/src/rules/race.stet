@@ -1,11 +1,13 @@
 // A race: four cabins, the hail in the air, and what happens in one tick.
-import ./cabin { Cabin, Controls, carried, stall_ticks }
+import ./cabin {
+  Cabin, Controls, capacity, carried, half_width, roof_drop, sag_per_stone, stall_ticks,
+}
 import ./course { Course }
-import ./hail { Stone, ground_depth, spilled_from }
-import ./lines { Line, px }
+import ./hail { Stone, falling_speed, ground_depth, spilled_from }
+import ./lines { Line, cables_are_gentle, px }
 import ./obstacle { Kind, Obstacle, touches }
 
-part bump_claims
+part bump_claims, hail_claims
 
 // Storms that are further than this from every cabin are out of sight, and aren't simulated.
 pub const storm_horizon = 2000 * px
@@ -16,6 +18,9 @@ pub type Event =
   | showered(from: Line, onto: Line)
   | sprinkled(from: Line, onto: Kind)
   | arrived(Line)
+
+// Where a tick leaves a stone. `at` is a position in the list of cabins.
+pub type Fate = caught(at: Int) | stopped_by(Kind) | reached_street | still_falling
 
 pub data Arrival { line: Line, tick: Int }
 
@@ -29,9 +34,12 @@ pub type Race {
   deliveries: Map<Line, Int> = Map(),
   hailed: Int = 0,
   grounded: Int = 0,
+  // What became of each stone in the last tick.
+  flights: ProofOnly<List<Flight>> = proof_only([]),
 }
   // Every stone that has left a cloud is on a roof, in the air or on the ground.
   claim @hailed == carried(@cabins) + @stones.size + @grounded
+  claim every stone in @stones { stone.fall >= 0 }
   // Each line has one cabin, which has arrived once it has reached the finish.
   claim @cabins.size == Line.all.size
   claim every at, cabin in @cabins { Int(cabin.line) == at }
@@ -73,10 +81,20 @@ pub fn Race.step(edit self, controls: [Controls]) -> List<Event> {
   claim @tick == old @tick + 1 and identical(@course, old @course)
   claim every at in 0..@cabins.size { is_bumped_fairly(old self, self, at) }
   claim every cabin in old @cabins { remembers_touches(old self, self, cabin) }
+  claim follows_every_stone(old self, self)
+  claim every flight in @flights { ends_fairly(old self, self, flight) }
+  claim every flight in @flights { never_slips_through(old self, self, flight) }
+  claim every flight in @flights { is_reported(flight, result) }
+  claim every at in 0..@cabins.size { unexplained_stones(old self, self, at) == 0 }
+  claim every cabin in @cabins { is_hailed_on(cabin.x, @course, @tick, followed(@flights)) }
 
   var events = List<Event>()
   @tick += 1
   @drive_all(controls, edit events)
+  prove every at, was in old @cabins { roof_of(@cabins[at]) >= roof_of(was) - px / 2 } by {
+    cables_are_gentle(was.line, was.x, @cabins[at].x)
+  }
+
   @rock_all(controls)
   @release_hail()
   @let_hail_fall(edit events)
@@ -88,6 +106,9 @@ fn Race.drive_all(edit self, controls: [Controls], edit events: List<Event>) {
   require controls.size == @cabins.size
   claim every at in 0..@cabins.size { is_bumped_fairly(old self, self, at) }
   claim every cabin in old @cabins { remembers_touches(old self, self, cabin) }
+  claim every at, was in old @cabins {
+    @cabins[at].heap == was.heap and 0 <= @cabins[at].x - was.x <= 10 * px
+  }
 
   for at, wanted in controls {
     invariant every done in 0..at { is_bumped_fairly(old self, self, done) }
@@ -152,6 +173,12 @@ fn Race.note_clearance(self, line: Line, from: Int, to: Int, edit events: List<E
 }
 
 fn Race.rock_all(edit self, controls: [Controls]) {
+  claim @stones.size >= old @stones.size and @stones[..old @stones.size] == old @stones
+  claim every at, was in old @cabins {
+    lost = was.heap.size - @cabins[at].heap.size
+    0 <= lost <= 1 and spills(@stones, was.line) == spills(old @stones, was.line) + lost
+  }
+
   for at, wanted in controls { @rock(at, wanted) }
 }
 
@@ -163,6 +190,11 @@ fn Race.rock(edit self, at: Int, controls: Controls) {
 }
 
 fn Race.release_hail(edit self) {
+  claim every cabin in @cabins { is_hailed_on(cabin.x, @course, @tick, @stones) }
+  claim every cabin in @cabins {
+    spills(@stones, cabin.line) == spills(old @stones, cabin.line)
+  }
+
   near =
     @course.legs.filter(leg => @cabins.any(it => (it.x - leg.storm.from).abs() < storm_horizon))
   fresh = near.flat_map(leg => leg.storm.stones_at(@tick))
@@ -171,26 +203,51 @@ fn Race.release_hail(edit self) {
 }
 
 fn Race.let_hail_fall(edit self, edit events: List<Event>) {
+  claim only_gains_hail(old @cabins, @cabins)
+  claim followed(@flights) == old @stones and @stones == still_falling(@flights)
+  claim every flight in @flights { fell_fairly(@course, old @cabins, @cabins, flight) }
+  claim every flight in @flights { is_reported(flight, events) }
+  claim every at, was in old @cabins {
+    @cabins[at].heap.size == was.heap.size + catches(@flights, at)
+  }
+
   var falling = List<Stone>()
+  @flights = proof_only([])
   for i, before in @stones {
     invariant @hailed == carried(@cabins) + @stones.size - i + falling.size + @grounded
+    invariant only_gains_hail(old @cabins, @cabins)
+    invariant followed(@flights) == @stones[..i] and falling == still_falling(@flights)
+    invariant every flight in @flights { fell_fairly(@course, old @cabins, @cabins, flight) }
+    invariant every flight in @flights { is_reported(flight, events) }
+    invariant every at, was in old @cabins {
+      @cabins[at].heap.size == was.heap.size + catches(@flights, at)
+    }
 
     stone = before.moved()
-    if stone.land(edit @cabins) is some(at) {
-      if stone.source is :roof(from) and from != @cabins[at].line {
-        events.push(:showered(from, @cabins[at].line))
-      }
-    } else if @course.landing_place(stone) is some(kind) {
-      @grounded += 1
-      if stone.source is :roof(from) { events.push(:sprinkled(from, kind)) }
-    } else if stone.depth >= ground_depth {
-      @grounded += 1
-    } else {
-      falling.push(stone)
-    }
+    fate = settle(stone, @course, edit @cabins)
+    if fate == :still_falling { falling.push(stone) }
+    if fate is :stopped_by(_) | :reached_street { @grounded += 1 }
+    if news_of(stone, fate) is some(event) { events.push(event) }
+    @flights = proof_only(@flights + [Flight { from: before, to: stone, fate }])
   }
 
   @stones = falling
+}
+
+// Tries a stone on the roofs, then on the obstacles, and then on the street.
+fn settle(stone: Stone, course: Course, edit cabins: List<Cabin>) -> Fate {
+  if stone.land(edit cabins) is some(at) { return :caught(at) }
+  if course.landing_place(stone) is some(kind) { return :stopped_by(kind) }
+  if stone.depth >= ground_depth { :reached_street } else { :still_falling }
+}
+
+fn news_of(stone: Stone, fate: Fate) -> Event? {
+  :roof(from) = stone.source else return none
+  match fate {
+    :caught(at) if Line.all[at] != from => :showered(from, Line.all[at])
+    :stopped_by(kind) => :sprinkled(from, kind)
+    else => none
+  }
 }
 
 fn Race.count_deliveries(edit self, events: [Event]) {

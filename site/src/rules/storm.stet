@@ -25,6 +25,8 @@ pub fn Storm.sure_stones(self) -> Int {
 
 // The stones that leave the cloud in this tick.
 pub fn Storm.stones_at(self, tick: Int) -> List<Stone> {
+  claim every stone in result { stone.source == :sky and stone.fall > 0 and stone.depth < 0 }
+
   if tick % ticks_per_beat != 0 { return [] }
   List.filled_by(@columns, column => @stone_in(column, tick)) + @fringe_at(tick)
 }
