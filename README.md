@@ -42,6 +42,7 @@ The rivals, announcements, controls, results and saved times are only tested. No
 ## Choices that the brief left open
 
 - A roof holds 100 stones, and after that hail falls past it. A higher roof shelters a lower one.
+- Shelter can't starve you. While you linger in the thick of a storm before a low passage, you're sure of one stone for each beat (eight ticks) that you've lingered there, less what you spill. If your load falls behind that, the wind blows a stone straight onto your roof. An open roof catches three times as much, so this seldom happens.
 - Spilled stones keep the color of the cabin that they came from. Tanks, roofs in the city and the pitch count as the ground.
 - Storms stay put and never run out. A cabin can crawl but can't stop or reverse, so you can still leave a storm too light.
 - The whole cabin has to pass under a crossing, up to where it grips the cable.

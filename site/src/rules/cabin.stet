@@ -65,6 +65,8 @@ pub fn Cabin.depth(self) -> Int {
 
 pub fn Cabin.roof_depth(self) -> Int { @depth() + roof_drop }
 
+pub fn Cabin.is_lingering(self) -> Bool { @speed <= Pace.linger.speed }
+
 pub fn Cabin.has_room(self) -> Bool { @load() < capacity }
 
 pub fn Cabin.receive(edit self, source: Source) {
@@ -81,6 +83,7 @@ pub fn Cabin.rock(edit self, lean: Lean) -> Bool {
   claim @load() == old @load() - (if result { 1 } else { 0 })
   claim @depth() == old @depth() - (if result { sag_per_stone } else { 0 })
   claim identical(self, Cabin { ..old self, heap: @heap, swing: @swing })
+  claim if lean == :upright and old @swing.is_steady() { @swing.is_steady() and not result }
 
   @swing.rock(lean)
   @swing.loosen(@heap.size) and @heap.pop() is not none

@@ -11,6 +11,18 @@ test "an upright cabin keeps even a full heap" {
   for _ in 0..600 { expect not cabin.rock(:upright) }
 }
 
+// The proof that there's enough hail starts from a steady cabin.
+test "however a cabin has been rocked, it's steady after half a second upright" (
+  rocks: List<(Lean, u8)>,
+) {
+  var cabin = Cabin(:red, 0)
+  for (lean, ticks) in rocks + [(Lean.upright, u8(30))] {
+    for _ in 0..ticks { _ = cabin.rock(lean) }
+  }
+
+  claim cabin.swing.is_steady()
+}
+
 test "a steady lean spills only the top of the heap" {
   var cabin = loaded(:red, 0, capacity)
   lean = each(Lean.back, Lean.forward)

@@ -38,6 +38,17 @@ pub fn Course.blocker(self, cabin: Cabin) -> Obstacle? {
   leg.obstacles.first_where(obstacle => obstacle.blocks(cabin))
 }
 
+// The cabin is lingering in the thick of a storm that comes before a low passage.
+pub fn Course.is_loading(self, cabin: Cabin) -> Bool {
+  claim result
+    == (cabin.is_lingering() and any leg in @legs {
+      leg.has_low_passage() and leg.storm.from <= cabin.x < leg.storm.to()
+    })
+
+  leg = @leg_at(cabin.x) else return false
+  cabin.is_lingering() and leg.storm.from <= cabin.x < leg.storm.to() and leg.has_low_passage()
+}
+
 // The water, the stage and the pitch are about a person's height below the top of their obstacle.
 pub spec fn has_come_down_on(stone: Stone, obstacle: Obstacle) -> Bool {
   obstacle.kind is :tank | :band | :football

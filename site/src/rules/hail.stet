@@ -1,5 +1,5 @@
-// Hailstones in the air. Every dot of hail in the picture is one of these, and a roof only ever
-// gains a stone by being in its way.
+// Hailstones in the air. Every dot of hail in the picture is one of these, and a roof gains one
+// only by being in its way.
 import ./cabin { Cabin, Source, carried, floor_drop, half_width }
 import ./lines { px }
 

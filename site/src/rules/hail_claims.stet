@@ -81,13 +81,17 @@ pub spec fn is_reported(flight: Flight, events: [Event]) -> Bool {
   }
 }
 
-// How many more stones the cabin has than what it had, less what it spilled, plus what it caught.
-pub spec fn unexplained_stones(before: Race, after: Race, at: Int) -> Int {
+// The cabin has what it had, less what it spilled, plus what it caught. The only other way to gain
+// a stone is to be loading, and short of its share, on a beat.
+pub spec fn accounts_for_heap(before: Race, after: Race, at: Int) -> Bool {
   require 0 <= at < before.cabins.size
 
-  line = before.cabins[at].line
-  spilled = spills(followed(after.flights), line) - spills(before.stones, line)
-  after.cabins[at].heap.size - (before.cabins[at].heap.size - spilled + catches(after.flights, at))
+  (was, now) = (before.cabins[at], after.cabins[at])
+  spilled = spills(followed(after.flights), was.line) - spills(before.stones, was.line)
+  blown_in = now.heap.size - (was.heap.size - spilled + catches(after.flights, at))
+  is_owed =
+    is_beat(after.tick) and after.course.is_loading(now) and now.heap.size <= before.shares[at] + 1
+  blown_in == 0 or (blown_in == 1 and is_owed)
 }
 
 pub spec fn spills(stones: [Stone], line: Line) -> Int {

@@ -76,6 +76,8 @@ pub fn Leg.new(start: Int, layout: Layout, severity: Severity) -> Leg {
   }
 }
 
+pub fn Leg.has_low_passage(self) -> Bool { @obstacles.any(it => it.kind.is_low) }
+
 fn last_in_leg(start: Int, kind: Kind, edge: Int) -> Obstacle {
   Obstacle { kind, from: start + span - 90 * px - kind.width, edge }
 }

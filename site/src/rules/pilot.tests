@@ -24,8 +24,8 @@ test "a careful driver gets round each route without a bump, and hail is traded 
   expect events.any(event => event is :showered(_, :red))
 }
 
-// The proofs count the hail that leaves the cloud. This checks that enough of it reaches the roof,
-// with rivals in the way, on each of the four heights of cable.
+// The proof is about a cabin that lingers all through a storm. This one brakes on the way in, and
+// hurries off as soon as the gauge allows, on each of the four heights of cable.
 test "lingering in the storm gets an empty cabin under any low passage" (
   layout: Layout,
   severity: Severity,

@@ -1,13 +1,15 @@
 // A race: four cabins, the hail in the air, and what happens in one tick.
 import ./cabin {
-  Cabin, Controls, capacity, carried, half_width, roof_drop, sag_per_stone, stall_ticks,
+  Cabin, Controls, Pace, capacity, carried, half_width, roof_drop, sag_per_stone, stall_ticks,
 }
 import ./course { Course }
 import ./hail { Stone, falling_speed, ground_depth, spilled_from }
+import ./leg { Leg }
 import ./lines { Line, cables_are_gentle, px }
 import ./obstacle { Kind, Obstacle, touches }
+import ./storm { is_beat, ticks_per_beat }
 
-part bump_claims, hail_claims
+part bump_claims, enough_hail, hail_claims
 
 // Storms that are further than this from every cabin are out of sight, and aren't simulated.
 pub const storm_horizon = 2000 * px
@@ -32,6 +34,8 @@ pub type Race {
   pub readonly arrivals: List<Arrival> = [],
   collisions: List<(Line, Obstacle)> = [],
   deliveries: Map<Line, Int> = Map(),
+  // The load that each cabin is sure of, for the beats that it has spent loading in this storm.
+  shares: [Int; 4] = [0; 4],
   hailed: Int = 0,
   grounded: Int = 0,
   // What became of each stone in the last tick.
@@ -39,6 +43,7 @@ pub type Race {
 }
   // Every stone that has left a cloud is on a roof, in the air or on the ground.
   claim @hailed == carried(@cabins) + @stones.size + @grounded
+  claim @tick >= 0 and every share in @shares { share >= 0 }
   claim every stone in @stones { stone.fall >= 0 }
   // Each line has one cabin, which has arrived once it has reached the finish.
   claim @cabins.size == Line.all.size
@@ -85,7 +90,8 @@ pub fn Race.step(edit self, controls: [Controls]) -> List<Event> {
   claim every flight in @flights { ends_fairly(old self, self, flight) }
   claim every flight in @flights { never_slips_through(old self, self, flight) }
   claim every flight in @flights { is_reported(flight, result) }
-  claim every at in 0..@cabins.size { unexplained_stones(old self, self, at) == 0 }
+  claim every at in 0..@cabins.size { accounts_for_heap(old self, self, at) }
+  claim every at, wanted in controls { rewards_patience(old self, self, at, wanted) }
   claim every cabin in @cabins { is_hailed_on(cabin.x, @course, @tick, followed(@flights)) }
 
   var events = List<Event>()
@@ -98,6 +104,7 @@ pub fn Race.step(edit self, controls: [Controls]) -> List<Event> {
   @rock_all(controls)
   @release_hail()
   @let_hail_fall(edit events)
+  @blow_hail_in()
   @count_deliveries(events)
   events
 }
@@ -109,6 +116,9 @@ fn Race.drive_all(edit self, controls: [Controls], edit events: List<Event>) {
   claim every at, was in old @cabins {
     @cabins[at].heap == was.heap and 0 <= @cabins[at].x - was.x <= 10 * px
   }
+
+  claim every at, was in old @cabins { keeps_lingering(was, @cabins[at], controls[at], @course) }
+  claim every at, was in old @cabins { @cabins[at].swing == was.swing }
 
   for at, wanted in controls {
     invariant every done in 0..at { is_bumped_fairly(old self, self, done) }
@@ -173,10 +183,17 @@ fn Race.note_clearance(self, line: Line, from: Int, to: Int, edit events: List<E
 }
 
 fn Race.rock_all(edit self, controls: [Controls]) {
+  require controls.size == @cabins.size
   claim @stones.size >= old @stones.size and @stones[..old @stones.size] == old @stones
   claim every at, was in old @cabins {
     lost = was.heap.size - @cabins[at].heap.size
     0 <= lost <= 1 and spills(@stones, was.line) == spills(old @stones, was.line) + lost
+  }
+
+  claim every at, was in old @cabins {
+    if was.swing.is_steady() and controls[at].lean == :upright {
+      @cabins[at].swing.is_steady() and @cabins[at].heap == was.heap
+    }
   }
 
   for at, wanted in controls { @rock(at, wanted) }
@@ -247,6 +264,24 @@ fn news_of(stone: Stone, fate: Fate) -> Event? {
     :caught(at) if Line.all[at] != from => :showered(from, Line.all[at])
     :stopped_by(kind) => :sprinkled(from, kind)
     else => none
+  }
+}
+
+// A rival who stayed overhead could keep nearly all of a storm's hail off a cabin. So a cabin
+// that's loading is sure of one stone a beat, and the wind blows it in if it hasn't fallen. An open
+// roof catches three times that.
+fn Race.blow_hail_in(edit self) {
+  claim only_gains_hail(old @cabins, @cabins)
+  claim every at in 0..@cabins.size { gets_its_share(old self, self, at) }
+
+  if not is_beat(@tick) { return }
+  for at in 0..@cabins.size {
+    load = @cabins[at].load()
+    @shares[at] = if @course.is_loading(@cabins[at]) { min(@shares[at], load) + 1 } else { 0 }
+    if load < min(@shares[at], capacity) {
+      @cabins[at].receive(:sky)
+      @hailed += 1
+    }
   }
 }
 

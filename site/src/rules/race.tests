@@ -129,3 +129,34 @@ test "a spill falls through a crossing, and into the tank under a needle" {
   expect drop_onto(:needle(:wires), 1170, :roof(:red)) == ([], 534)
   expect drop_onto(:needle(:wires), 1200, :roof(:red)) == ([:sprinkled(:red, :tank)], 361)
 }
+
+// Every cabin lingers through the first storm, side by side. All but the victim rock, so as to stay
+// on top and never fill up.
+fn load_under_rivals(layout: Layout, severity: Severity, victim: Line) -> Int {
+  var course = Course()
+  course.add(layout, severity)
+  leg = copy course.legs[0]
+  var race = Race { course, cabins: Line.all.map(line => Cabin(line, leg.storm.from - 200 * px)) }
+  ticks = (leg.storm.to() - race.cabin(victim).x) / 50 + 4
+  plan = List.filled_by(ticks, tick => {
+    [Controls { pace: :linger, lean: if tick / 20 % 2 == 0 { :back } else { :forward } }; 4]
+  })
+
+  race.linger_through(leg, Int(victim), plan)
+  expect race.cabin(victim).x >= leg.storm.to()
+  race.cabin(victim).load()
+}
+
+// On the highest cable, the gentlest passage takes 54 stones and the hardest 86.
+test "rivals who stay overhead all through a storm can't keep a cabin too light" (victim: Line) {
+  for layout in [Layout.dip(:laundry, :tank), Layout.needle(:wires)] {
+    expect load_under_rivals(layout, 0, victim) >= 54
+    expect load_under_rivals(layout, 100, victim) >= 86
+  }
+}
+
+// The gentlest storm is thick for 312 pixels, which is 78 beats. A dash's is thick for 169.
+test "a sheltered cabin gets just one stone a beat, and only before a low passage" {
+  expect load_under_rivals(:dip(:laundry, :tank), 0, :red) == 78
+  expect load_under_rivals(:dash(:tank), 0, :red) < 60
+}

@@ -12,13 +12,15 @@ pub const ticks_per_beat = 8
 const fringe_columns = 5
 pub const fringe_width = fringe_columns * column_width
 
+pub fn is_beat(tick: Int) -> Bool { tick % ticks_per_beat == 0 }
+
 // `from` and `columns` give the thick of the storm.
 pub data Storm { from: Int, columns: Size }
 
 pub fn Storm.to(self) -> Int { @from + @columns * column_width }
 
-// The least hail that falls toward a cabin that lingers all through the thick of the storm. It
-// counts one stone for each beat, though a roof is under three on average.
+// The least hail that a cabin gets by lingering all through the thick of the storm. It counts one
+// stone for each beat, though an open roof is under three on average.
 pub fn Storm.sure_stones(self) -> Int {
   @columns * column_width / (Pace.linger.speed * ticks_per_beat)
 }
@@ -27,7 +29,7 @@ pub fn Storm.sure_stones(self) -> Int {
 pub fn Storm.stones_at(self, tick: Int) -> List<Stone> {
   claim every stone in result { stone.source == :sky and stone.fall > 0 and stone.depth < 0 }
 
-  if tick % ticks_per_beat != 0 { return [] }
+  if not is_beat(tick) { return [] }
   List.filled_by(@columns, column => @stone_in(column, tick)) + @fringe_at(tick)
 }
 

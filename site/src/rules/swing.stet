@@ -10,8 +10,14 @@ pub table Lean | pull: Int {
 
 // A positive tilt dips the front of the roof.
 pub type Swing { pub readonly tilt: Int = 0, spin: Int = 0, slip: Int = 0 }
+  claim @slip < 14 * degree
 
 pub fn Swing.new() -> Swing { Swing {} }
+
+// The cabin is within four degrees of upright, and isn't swinging fast enough to go further.
+pub spec fn Swing.is_steady(self) -> Bool {
+  @tilt.abs() <= 4 * degree and (@tilt + 5 * @spin).abs() <= 4 * degree and @spin.abs() <= 650
+}
 
 // The cabin is a pendulum. It's well damped, so that almost any rhythm will rock it.
 pub fn Swing.rock(edit self, lean: Lean) {
