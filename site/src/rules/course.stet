@@ -1,9 +1,9 @@
 // A course is a row of legs from El Alto to the bottom station.
-import ./cabin { Cabin }
+import ./cabin { Cabin, capacity }
 import ./hail { Stone }
-import ./leg { Layout, Leg, Severity }
+import ./leg { Layout, Leg, Severity, stands_under }
 import ./lines { px, span }
-import ./obstacle { Kind, Loads, Obstacle, touches }
+import ./obstacle { Kind, Loads, Obstacle, safe_loads_are_safe, touches }
 
 // The clear run from the last pylon to the finish.
 const home_straight = 500 * px
@@ -77,6 +77,16 @@ pub fn Course.landing_place(self, stone: Stone) -> Kind? {
 
 // The first obstacle that a cabin at `x` hasn't left behind, and then any that stands under it.
 pub fn Course.next_obstacles(self, x: Int) -> List<Obstacle> {
+  claim every obstacle in result {
+    @has(obstacle) and (obstacle == result[0] or stands_under(obstacle, result[0]))
+  }
+
+  claim every leg in @legs {
+    every obstacle in leg.obstacles {
+      if obstacle.entry() <= x <= obstacle.exit() { result.has(obstacle) }
+    }
+  }
+
   for leg in @legs {
     next = leg.obstacles.first_where(obstacle => obstacle.exit() >= x) else continue
     return leg.obstacles.filter(obstacle => next.from <= obstacle.from <= next.to())
@@ -89,8 +99,31 @@ pub fn Course.next_obstacles(self, x: Int) -> List<Obstacle> {
 pub data Outlook { obstacle: Obstacle, loads: Loads }
 
 pub fn Course.outlook(self, cabin: Cabin) -> Outlook? {
+  // Some load always gets the cabin past, and while it carries one it touches nothing at all.
+  claim if result is some(outlook) { 0 <= outlook.loads.least <= outlook.loads.most <= capacity }
+  claim if (result?.loads else Loads {}).has(cabin.load()) { @blocker(cabin) is none }
+
   ahead = @next_obstacles(cabin.x)
   var loads = Loads {}
-  for obstacle in ahead { loads = loads.shared_with(obstacle.safe_loads(cabin.line)) }
+  for at, obstacle in ahead {
+    invariant 0 <= loads.least <= loads.most <= capacity
+    invariant if at == 0 {
+      loads == Loads {}
+    } else {
+      loads.least == ahead[0].least_load(cabin.line)
+    }
+
+    invariant if loads.has(cabin.load()) {
+      every done in ahead[..at] { not touches(cabin, done) }
+    }
+
+    safe = obstacle.safe_loads(cabin.line)
+    prove if safe.has(cabin.load()) { not touches(cabin, obstacle) } by {
+      safe_loads_are_safe(obstacle, cabin)
+    }
+
+    loads = loads.shared_with(safe)
+  }
+
   Outlook { obstacle: try ahead.first(), loads }
 }

@@ -43,12 +43,20 @@ pub type Leg {
       }
     }
   }
-  // A cabin is never level with two things to pass under, or with two to pass over.
-  claim every a in @obstacles {
-    every b in @obstacles {
-      a == b or a.kind.is_low != b.kind.is_low or a.exit() < b.entry() or b.exit() < a.entry()
+  // The obstacles are in order and well apart, unless one stands wholly under a low passage.
+  claim every at, later in @obstacles {
+    every earlier in @obstacles[..at] {
+      earlier.exit() < later.entry() or stands_under(later, earlier)
     }
   }
+
+pub spec fn stands_under(high: Obstacle, low: Obstacle) -> Bool {
+  low.kind.is_low
+    and not high.kind.is_low
+    and low.from < high.from
+    and high.to() <= low.to()
+    and high.edge >= low.edge + floor_drop + needle_slack
+}
 
 pub fn Leg.new(start: Int, layout: Layout, severity: Severity) -> Leg {
   claim result.start == start

@@ -47,9 +47,16 @@ pub fn Loads.shared_with(self, other: Loads) -> Loads {
   Loads { least: max(@least, other.least), most: min(@most, other.most) }
 }
 
+pub spec fn Obstacle.least_load(self, line: Line) -> Int {
+  highest = min(line.rest_depth(@entry()), line.rest_depth(@exit()))
+  if @kind.is_low { max((@edge - highest).ceil_div(sag_per_stone), 0) } else { 0 }
+}
+
 // The loads that take a cabin on `line` all the way past. A cable is straight between two pylons,
 // so the worst place is at one end.
 pub fn Obstacle.safe_loads(self, line: Line) -> Loads {
+  claim result.least == @least_load(line)
+
   at_entry = line.rest_depth(@entry())
   at_exit = line.rest_depth(@exit())
   if @kind.is_low {
