@@ -1,0 +1,71 @@
+// Plays a race on the page and by the rules alone, so that a test can compare the canvas with what
+// it should show. None of this uses the picture's own geometry.
+import test_tabs { BrowserTab, css, wait }
+import ../helpers { board, load, open_game, text_of }
+import ../rules/cabin { Controls, Pace }
+import ../rules/pilot
+import ../rules/race { Race }
+import ../rules/routes { Route }
+import ./chalk { Color, Point }
+
+pub data Replay { tab: BrowserTab, race: Race, pace: Pace }
+
+// Starts the first route, which has every kind of obstacle, and holds one pace all the way.
+pub fn Replay.new(pace: Pace) -> Replay {
+  tab = open_game()
+  board(tab)
+  if pace != :cruise {
+    tab.key_down(if pace == :hurry { "up" } else { "down" })
+  }
+
+  Replay { tab, race: Race(Route.commute.course(0)), pace }
+}
+
+// Goes on to the next frame that suits a test, so that tests needn't know how the rivals drive.
+pub fn Replay.play_until(edit self, suits: fn(Race) -> Bool) {
+  start = @race.tick
+  loop {
+    for _ in 0..12 { _ = @race.step(pilot.field(@race, Controls { pace: @pace })) }
+    if @race.arrival_tick(:red) is not none { panic("no frame of the race suits this test") }
+    if suits(@race) { break }
+  }
+
+  wait(200ms * ((@race.tick - start) / 12))
+  tenths = @race.tick / 6
+  expect text_of(@tab, ".clock") == "{tenths / 600}:{(tenths / 10 % 60).zero_pad(2)}.{tenths % 10}"
+  expect load(@tab) == @race.cabin(:red).load()
+}
+
+// Where a place in the rules should be on the canvas. The player's cabin is 250 pixels from the
+// left, where the highest cable is 235 from the top, and the hill drops 8 in 100.
+pub fn on_screen(race: Race, x: Int, depth: Int) -> Point {
+  ahead = F64(x - race.cabin(:red).x) / 100.0
+  Point { x: 250.0 + ahead, y: 235.0 + 0.08 * ahead + F64(depth) / 100.0 }
+}
+
+// How much of one chalk a pixel has, from 0 to 1. The grain mixes a chalk with the slate, and any
+// other mixture counts as none.
+pub fn Replay.chalk_at(self, x: F64, y: F64, color: Color) -> F64 {
+  pixel = @tab.color_at(css("#race"), x, y)
+  seen = above_slate([pixel.r, pixel.g, pixel.b])
+  full = above_slate(channels(color))
+  amount = seen.sum() / full.sum()
+  is_that_chalk = [0, 1, 2].all(i => seen[i].is_near(amount * full[i], 14.0))
+  if is_that_chalk { amount * F64(pixel.a) / 255.0 } else { 0.0 }
+}
+
+// The grain dims single pixels, so this takes the brightest of a few.
+pub fn Replay.shows(self, x: F64, y: F64, color: Color) -> Bool {
+  nearby = [(0.0, 0.0), (0.0, -1.0), (0.0, 1.0), (-1.0, 0.0), (1.0, 0.0)]
+  nearby.any(((across, down)) => @chalk_at(x + across, y + down, color) > 0.6)
+}
+
+fn channels(color: Color) -> List<Int> {
+  code = "{color.css}"
+  [1, 3, 5].map(at => code[at..at + 2].parse_digits(16) else panic("a color is in hex"))
+}
+
+fn above_slate(color: [Int]) -> List<F64> {
+  slate = channels(:slate)
+  [0, 1, 2].map(i => F64(color[i] - slate[i]))
+}
