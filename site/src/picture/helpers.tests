@@ -1,6 +1,6 @@
 // Plays a race on the page and by the rules alone, so that a test can compare the canvas with what
 // it should show. None of this uses the picture's own geometry.
-import test_tabs { BrowserTab, css, wait }
+import test_tabs { BrowserTab, TestColor, css, wait }
 import ../helpers { board, load, open_game, text_of }
 import ../rules/cabin { Controls, Pace }
 import ../rules/pilot
@@ -45,13 +45,21 @@ pub fn on_screen(race: Race, x: Int, depth: Int) -> Point {
 
 // How much of one chalk a pixel has, from 0 to 1. The grain mixes a chalk with the slate, and any
 // other mixture counts as none.
-pub fn Replay.chalk_at(self, x: F64, y: F64, color: Color) -> F64 {
-  pixel = @tab.color_at(css("#race"), x, y)
+fn chalk_in(pixel: TestColor, color: Color) -> F64 {
   seen = above_slate([pixel.r, pixel.g, pixel.b])
   full = above_slate(channels(color))
   amount = seen.sum() / full.sum()
   is_that_chalk = [0, 1, 2].all(i => seen[i].is_near(amount * full[i], 14.0))
   if is_that_chalk { amount * F64(pixel.a) / 255.0 } else { 0.0 }
+}
+
+pub fn Replay.chalk_at(self, x: F64, y: F64, color: Color) -> F64 {
+  chalk_in(@tab.color_at(css("#race"), x, y), color)
+}
+
+pub fn Replay.is_bold(self, point: Point, colors: [Color]) -> Bool {
+  pixel = @tab.color_at(css("#race"), point.x, point.y)
+  colors.any(color => chalk_in(pixel, color) > 0.75)
 }
 
 // The grain dims single pixels, so this takes the brightest of a few.

@@ -1,0 +1,62 @@
+import test_tabs
+import ../rules/lines { px }
+import ../rules/obstacle { Kind }
+import ./helpers { Replay, on_screen }
+
+with test_tabs
+
+// The player's next obstacle, if all of it is in view with no cabin or falling stone in front.
+fn in_plain_sight(race: Race) -> Obstacle? {
+  next = try race.course.next_obstacles(race.cabin(:red).x).first()
+  (from, to) = (next.from - 30 * px, next.to() + 30 * px)
+  is_hidden = on_screen(race, to, 0).x >= 1000.0
+    or race.cabins.any(it => from - 50 * px < it.x < to + 50 * px)
+    or race.stones.any(it => from < it.x < to and (it.depth - next.edge).abs() < 70 * px)
+  if is_hidden { none } else { next }
+}
+
+// Looks for bold chalk in a row of pixels, which leaves out the city and the cables. The row is
+// measured from where the obstacle begins, and `inside` is how far past its edge a cabin would be.
+fn is_chalked(replay: Replay, obstacle: Obstacle, from: Int, to: Int, inside: Int) -> Bool {
+  depth = obstacle.edge + (if obstacle.kind.is_low { -inside } else { inside }) * px
+  for along in from..to by 2 {
+    point = on_screen(replay.race, obstacle.from + along * px, depth)
+    if replay.is_bold(point, [:white, :yellow, :blue, :purple, :brick]) { return true }
+  }
+
+  false
+}
+
+fn expect_drawn_where_it_bumps(replay: Replay, obstacle: Obstacle) {
+  width = obstacle.kind.width / px
+
+  // It comes up to its edge, and no further.
+  expect [2, 4, 6, 8].any(inside => is_chalked(replay, obstacle, 0, width, inside))
+  for outside in [6, 20, 50] { expect not is_chalked(replay, obstacle, 0, width, -outside) }
+
+  // It fills its width, and no more. A crossing slants up, so its far end is well inside.
+  rows = [10, 20, 30, 40, 50, 62, 75, 92]
+  for from in [0, width / 2 - 10, width - 18] {
+    expect rows.any(inside => is_chalked(replay, obstacle, from, from + 20, inside))
+  }
+
+  for from in [-26, width + 18] {
+    expect not rows.any(inside => is_chalked(replay, obstacle, from, from + 8, inside))
+  }
+
+  // The last dash of the guide is level with the edge, and is green if the load is safe.
+  dash = on_screen(replay.race, obstacle.from - 16 * px, obstacle.edge)
+  is_safe = obstacle.safe_loads(:red).has(replay.race.cabin(:red).load())
+  expect replay.shows(dash.x, dash.y, if is_safe { :green } else { :yellow })
+}
+
+test "each kind of obstacle is drawn where it bumps" {
+  set_time_limit(5m)
+  var replay = Replay(:cruise), unseen: List<Kind> = Kind.all
+  while not unseen.is_empty() {
+    replay.play_until(race => in_plain_sight(race) is some(next) and unseen.has(next.kind))
+    obstacle = in_plain_sight(replay.race) else panic("there was one")
+    expect_drawn_where_it_bumps(replay, obstacle)
+    unseen.retain(kind => kind != obstacle.kind)
+  }
+}
