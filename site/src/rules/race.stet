@@ -84,15 +84,21 @@ pub fn Race.place(self, line: Line) -> Int {
 pub fn Race.step(edit self, controls: [Controls]) -> List<Event> {
   require controls.size == @cabins.size
   claim @tick == old @tick + 1 and identical(@course, old @course)
+
+  // The rules about bumps are spelled out in bump_claims.stet.
   claim every at in 0..@cabins.size { is_bumped_fairly(old self, self, at) }
   claim every cabin in old @cabins { remembers_touches(old self, self, cabin) }
+
+  // Those about falling stones are in hail_claims.stet.
   claim follows_every_stone(old self, self)
   claim every flight in @flights { ends_fairly(old self, self, flight) }
   claim every flight in @flights { never_slips_through(old self, self, flight) }
   claim every flight in @flights { is_reported(flight, result) }
   claim every at in 0..@cabins.size { accounts_for_heap(old self, self, at) }
-  claim every at, wanted in controls { rewards_patience(old self, self, at, wanted) }
   claim every cabin in @cabins { is_hailed_on(cabin.x, @course, @tick, followed(@flights)) }
+
+  // enough_hail.stet adds this up over a whole storm.
+  claim every at, wanted in controls { rewards_patience(old self, self, at, wanted) }
 
   var events = List<Event>()
   @tick += 1

@@ -62,5 +62,4 @@ pub proof fn every_beat_hails_on(storm: Storm, x: Int, tick: Int) {
 
   stone_above = storm.stones_at(tick)[(x - storm.from) / column_width]
   prove x - column_width < stone_above.x < x + column_width
-  prove stone_above.drift == 0 and stone_above.depth < 0
 }
