@@ -19,23 +19,25 @@ It's written in Stet, whose pages are experimental, and has only been tried in C
 
 ## The rules that it keeps
 
-The proofs are about calls that return. They don't show that the code never panics.
+The proofs cover every course that can be built, and any controls for any cabin. They're about calls that return, and don't show that the code never panics. They stop at the rules: what's on the canvas is only tested, by reading pixels from some frames of the first route, at one size of window.
 
 **The sag matches the visible heap.**
-- Proved: a cabin hangs below its empty cable by the same distance for each stone on its roof, and the picture is given one dot for each of those stones.
-- Only tested: that the dots don't hide each other, and that the canvas really shows them and the sag. One test counts them from the pixels.
+- Proved: a cabin hangs below its empty cable by the same distance for each stone on its roof, and its heap is laid out with one dot for each of those stones.
+- Only tested: that the dots don't hide each other, and that each of the four cabins is drawn with those dots, sagging by that much, on a cable that passes through its grip.
 
 **Spilled hail really falls, and weighs on whatever catches it.**
-- Proved: every stone that has left a cloud is counted on a roof, in the air or on the ground. A stone that's rocked off a roof goes into the air, and goes down each time it's moved. If a roof with room is in its way, exactly one such cabin gains it and sinks, and no other changes.
-- Only tested: what counts as in its way, that no stone slips through a roof between ticks, and that the race moves each stone and tries it on the roofs before it's counted as on the ground.
+- Proved, of every tick: each stone that has left a cloud is counted on a roof, in the air or on the ground. A stone that's rocked off a roof goes into the air. Each stone in the air goes down, and stops only at a roof, a tank, the band, the pitch or the street. If it goes from above a roof with room to straight below it, then it's caught, by that roof or by another in its way. None falls through a tank, the band or the pitch, and a spill that lands there or on another cabin is reported as an event.
+- Proved, of every tick: a heap is as large as it was, less what it spilled, plus what it caught. The one exception is a stone that the wind blows in, as described below.
+- Only tested: that rocking does spill a heap, and on which side, that falling stones are drawn where they are and keep their color, and that the events are announced and counted.
 
 **There's enough hail before each low passage.**
-- Proved, for every course that can be built: each low passage has a storm before it, with no tank, band or match in between. Every beat of the storm drops a stone toward any cabin in the thick of it, and the thick is so wide that one stone a beat, at lingering speed, takes an empty cabin under the passage on any cable. An empty cabin clears every other obstacle. A load that's worked out as safe for an obstacle doesn't touch it.
-- Only tested: that the race sets those stones falling and enough of them land on your roof with rivals in the way, which is played out on generated courses, and that the gauge shows the safe loads.
+- Proved: each low passage has a storm before it, with no tank, band or match in between. A cabin that enters the thick of it steady and at lingering speed, lingers all through it and doesn't lean, passes under without touching, whatever the rivals do. An empty cabin clears every other obstacle.
+- Proved: some load is always worked out as safe for what's ahead, and a cabin that carries such a load is touching nothing.
+- Only tested: that a cabin is steady (within about four degrees of upright) half a second after you stop rocking, that the cloud is shaded where the storm is thick, and that the gauge shows the safe loads. That there's time to shed a load before the next tank, band or match is only tested on the three fixed routes.
 
 **A bump costs only time and a little dignity.**
-- Proved: a bump stops the cabin for a moment and adds one to its count, and changes nothing else about it. Driving into anything takes no hail and no ground from anyone. On each tick of travel, a cabin either moves forward or gets nearer the end of that stop.
-- Only tested: that each obstacle bumps a cabin at most once, and that someone who never leans still arrives.
+- Proved, of every tick: a cabin is bumped exactly when it starts the tick touching an obstacle that hasn't bumped it before. That stops it for a fixed time and adds one to its count, and takes no hail and no ground from anyone. Otherwise, a cabin that's still racing either moves forward or gets nearer the end of that stop, and it has arrived once it reaches the finish.
+- Only tested: that each bump is reported once, and that each kind of obstacle is drawn to within eight pixels of the height at which it bumps, and about as wide.
 
 The rivals, announcements, controls, results and saved times are only tested. No test listens to the sound.
 
@@ -45,13 +47,13 @@ The rivals, announcements, controls, results and saved times are only tested. No
 - Shelter can't starve you. While you linger in the thick of a storm before a low passage, you're sure of one stone for each beat (eight ticks) that you've lingered there, less what you spill. If your load falls behind that, the wind blows a stone straight onto your roof. An open roof catches three times as much, so this seldom happens.
 - Spilled stones keep the color of the cabin that they came from. Tanks, roofs in the city and the pitch count as the ground.
 - Storms stay put and never run out. A cabin can crawl but can't stop or reverse, so you can still leave a storm too light.
-- The whole cabin has to pass under a crossing, up to where it grips the cable.
+- The whole cabin has to pass under a crossing, up to where it grips the cable. A crossing is drawn slanting up into the distance, and its near end gives the height that counts.
 - After a bump, a cabin stands for a second, and then scrapes along until it's past or at a safe height.
 - You start at the back. The four cables change places at each pylon, so everyone has a turn on top.
 - Rivals have your controls and your top speed. They ease off when they're far ahead of you, and concentrate when they're behind.
 
 ## The code
 
-In site/src, rules/ has the race and its claims, with no vars or views. picture/ draws a race on a canvas, and views/ has the markup. game.stet holds the state and the clock.
+In site/src, rules/ has the race and its claims, with no vars or views. What a whole tick promises is listed on `Race.step`, and spelled out in bump_claims.stet, hail_claims.stet and enough_hail.stet. picture/ draws a race on a canvas, and views/ has the markup. game.stet holds the state and the clock.
 
 The page uses Stet's look, icons, dialog, shortcuts and data_table. It leaves out toasts, since an announcement replaces the last one beside the passenger, where toasts would stack up over the pads. The driving keys don't go through shortcuts, which hears a press but not a release.
