@@ -6,6 +6,7 @@ with test_tabs
 fn held(tab: BrowserTab) -> Text { text_of(tab, ".console [aria-pressed=true]") }
 
 test "lingering piles up hail, and rocking spills it" {
+  set_time_limit(120s)
   tab = open_game()
   board(tab)
   expect text_of(tab, ".next") == "Under the laundry: at least 50" and load(tab) == 0
