@@ -88,6 +88,13 @@ test "the standings go by distance, and then by the order of arrival" {
   expect race.arrival_tick(:red) == 142
 }
 
+test "a cabin that leads by one pixel wins, though the next crosses in the same tick" {
+  var race = clear_day([(100, 0), (0, 0), (-100, 0), (101, 0)])
+  _ = play(edit race, Controls { pace: :hurry }, 300)
+  expect race.arrival_tick(:red) == race.arrival_tick(:blue)
+  expect race.standings() == [:blue, :red, :yellow, :green]
+}
+
 // Drops a stone onto a course's second leg, far from any cabin, and returns what happens and the
 // last depth at which it's in the air. Both `x` and that depth are in pixels.
 fn drop_onto(layout: Layout, x: Int, source: Source) -> (List<Event>, Int) {
