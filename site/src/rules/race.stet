@@ -9,7 +9,7 @@ import ./lines { Line, cables_are_gentle, px }
 import ./obstacle { Kind, Obstacle, touches }
 import ./storm { is_beat, ticks_per_beat }
 
-part bump_claims, enough_hail, hail_claims
+part bump_claims, enough_hail, finish_claims, hail_claims
 
 // Storms that are further than this from every cabin are out of sight, and aren't simulated.
 pub const storm_horizon = 2000 * px
@@ -96,6 +96,9 @@ pub fn Race.step(edit self, controls: [Controls]) -> List<Event> {
   claim every flight in @flights { is_reported(flight, result) }
   claim every at in 0..@cabins.size { accounts_for_heap(old self, self, at) }
   claim every cabin in @cabins { is_hailed_on(cabin.x, @course, @tick, followed(@flights)) }
+
+  // The order of arrival is in finish_claims.stet.
+  claim places_fairly(old self, self)
 
   // enough_hail.stet adds this up over a whole storm.
   claim every at, wanted in controls { rewards_patience(old self, self, at, wanted) }
