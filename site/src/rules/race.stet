@@ -105,7 +105,9 @@ pub fn Race.step(edit self, controls: [Controls]) -> List<Event> {
 
   var events = List<Event>()
   @tick += 1
+  already_placed = @arrivals.size
   @drive_all(controls, edit events)
+  @judge_finish(already_placed)
   prove every at, was in old @cabins { roof_of(@cabins[at]) >= roof_of(was) - px / 2 } by {
     cables_are_gentle(was.line, was.x, @cabins[at].x)
   }
@@ -128,6 +130,8 @@ fn Race.drive_all(edit self, controls: [Controls], edit events: List<Event>) {
 
   claim every at, was in old @cabins { keeps_lingering(was, @cabins[at], controls[at], @course) }
   claim every at, was in old @cabins { @cabins[at].swing == was.swing }
+  claim @arrivals.size >= old @arrivals.size and @arrivals[..old @arrivals.size] == old @arrivals
+  claim every arrival in @arrivals[old @arrivals.size..] { arrival.tick == @tick }
 
   for at, wanted in controls {
     invariant every done in 0..at { is_bumped_fairly(old self, self, done) }
@@ -173,6 +177,13 @@ fn Race.drive(edit self, at: Int, controls: Controls, edit events: List<Event>) 
   }
 
   @note_clearance(line, from, to, edit events)
+}
+
+// Of the cabins that cross the line in one tick, the one that's furthest past it comes first.
+fn Race.judge_finish(edit self, already_placed: Int) {
+  newcomers = @arrivals[already_placed..].sorted_by(it => -@cabin(it.line).x)
+  @arrivals.truncate(already_placed)
+  @arrivals.append(newcomers)
 }
 
 fn roll_in(edit cabin: Cabin, stop: Int) {
