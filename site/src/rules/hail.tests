@@ -26,6 +26,13 @@ test "the higher of two roofs shelters the lower" {
   expect drop_at(0, edit cabins) == 1
 }
 
+test "a roof shelters one that's only a pixel lower" {
+  // The yellow cable is 24 pixels below the red, and ten stones are worth 25.
+  load = each(0..10)
+  var cabins: List<Cabin> = [loaded(:red, 0, load + 10), loaded(:yellow, 0, load)]
+  expect drop_at(0, edit cabins) == 1
+}
+
 test "a full roof lets hail through to the cabin below" {
   var cabins: List<Cabin> = [loaded(:red, 0, 100), loaded(:green, 0, 90)]
   expect drop_at(0, edit cabins) == 1
