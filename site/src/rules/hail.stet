@@ -66,6 +66,13 @@ pub fn Stone.land(self, edit cabins: List<Cabin>) -> Int? {
       and cabins[at].depth() > (old cabins)[at].depth()
   }
 
+  // No stone passes through one roof to reach another.
+  claim if result is some(at) {
+    every other in old cabins {
+      if @lands_on(other) { (old cabins)[at].roof_depth() <= other.roof_depth() }
+    }
+  }
+
   claim every at in 0..cabins.size { result == at or identical(cabins[at], (old cabins)[at]) }
 
   at = try cabins.find_where(cabin => @lands_on(cabin))
