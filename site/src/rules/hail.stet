@@ -53,7 +53,7 @@ pub fn Stone.lands_on(self, cabin: Cabin) -> Bool {
     and cabin.has_room()
 }
 
-// Puts the stone on the first roof that's in its way, and returns that cabin's position in the
+// Puts the stone on the highest roof that's in its way, and returns that cabin's position in the
 // list.
 pub fn Stone.land(self, edit cabins: List<Cabin>) -> Int? {
   claim (result is none) == (every cabin in old cabins { not @lands_on(cabin) })
@@ -75,7 +75,14 @@ pub fn Stone.land(self, edit cabins: List<Cabin>) -> Int? {
 
   claim every at in 0..cabins.size { result == at or identical(cabins[at], (old cabins)[at]) }
 
-  at = try cabins.find_where(cabin => @lands_on(cabin))
+  var highest: Int? = none
+  for i, cabin in cabins {
+    if not @lands_on(cabin) { continue }
+    if highest is some(other) and cabins[other].roof_depth() <= cabin.roof_depth() { continue }
+    highest = i
+  }
+
+  at = try highest
   cabins[at].receive(@source)
   at
 }
