@@ -41,6 +41,22 @@ test "a spill misses a cabin that's above, and reaches the ground" {
   expect race.grounded > 20 and race.grounded + race.cabin(:red).load() == 100
 }
 
+// The red cabin is at the start of the first storm's thick, and the others are far behind.
+fn alone_in_a_storm() -> Race {
+  cabins = Line.all.map(line => Cabin(line, (if line == :red { 390 } else { -9000 }) * px))
+  Race { course: Route.commute.course(0), cabins }
+}
+
+test "a stone that's tipped off the back of a roof doesn't hop on again" {
+  var race = alone_in_a_storm()
+  for _ in 0..600 {
+    _ = play(edit race, Controls { pace: :linger, lean: :back }, 1)
+    expect not race.cabin(:red).heap.has(:roof(:red))
+  }
+
+  expect race.stones.any(stone => stone.source == :roof(:red))
+}
+
 test "a cabin that only hurries bumps each obstacle at most once, and still arrives" {
   var race = Race(Route.commute.course(0))
   events = play(edit race, Controls { pace: :hurry }, 3600)
