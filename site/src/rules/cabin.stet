@@ -41,6 +41,8 @@ pub type Cabin {
   pub readonly stall: Int = 0,
 }
   claim @heap.size <= capacity
+  // What a cabin spills never lands back on its own roof.
+  claim every source in @heap { source != :roof(@line) }
   claim 0 <= @speed <= Pace.hurry.speed
   claim 0 <= @stall <= stall_ticks
 
@@ -71,6 +73,7 @@ pub fn Cabin.has_room(self) -> Bool { @load() < capacity }
 
 pub fn Cabin.receive(edit self, source: Source) {
   require @has_room()
+  proved require source != :roof(@line)
   claim @heap == old @heap + [source]
   claim @depth() == old @depth() + sag_per_stone
   claim identical(self, Cabin { ..old self, heap: @heap })
