@@ -47,10 +47,12 @@ pub fn spilled_from(cabin: Cabin, tick: Int) -> Stone {
   }
 }
 
+// A cabin's own spill has already gone over its edge, even if the roof then sinks after it.
 pub fn Stone.lands_on(self, cabin: Cabin) -> Bool {
   cabin.x - half_width <= @x <= cabin.x + half_width
     and 0 <= @depth - cabin.roof_depth() < catching_reach
     and cabin.has_room()
+    and @source != :roof(cabin.line)
 }
 
 // Puts the stone on the highest roof that's in its way, and returns that cabin's position in the
@@ -77,6 +79,13 @@ pub fn Stone.land(self, edit cabins: List<Cabin>) -> Int? {
 
   var highest: Int? = none
   for i, cabin in cabins {
+    invariant if highest is some(best) { 0 <= best < i and @lands_on(cabins[best]) }
+    invariant every done in 0..i {
+      if @lands_on(cabins[done]) {
+        highest is some(best) and cabins[best].roof_depth() <= cabins[done].roof_depth()
+      }
+    }
+
     if not @lands_on(cabin) { continue }
     if highest is some(other) and cabins[other].roof_depth() <= cabin.roof_depth() { continue }
     highest = i

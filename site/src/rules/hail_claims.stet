@@ -62,10 +62,15 @@ pub spec fn crosses(flight: Flight, was: Cabin, now: Cabin) -> Bool {
     and is_in_line_with(flight.to, now)
 }
 
-// If it crossed a roof with room, then that roof caught it, or another that was in its way did.
+// The roof has room, and isn't the one that the stone slid off.
+pub spec fn can_take(cabin: Cabin, stone: Stone) -> Bool {
+  cabin.heap.size < capacity and stone.source != :roof(cabin.line)
+}
+
+// If it crossed such a roof, then that roof caught it, or another that was in its way did.
 pub spec fn never_slips_through(before: Race, after: Race, flight: Flight) -> Bool {
   every at, cabin in after.cabins {
-    if crosses(flight, before.cabins[at], cabin) and cabin.heap.size < capacity {
+    if crosses(flight, before.cabins[at], cabin) and can_take(cabin, flight.to) {
       flight.fate is :caught(_)
     }
   }
@@ -130,7 +135,7 @@ spec fn fell_fairly(course: Course, before: [Cabin], after: [Cabin], flight: Fli
         and roof_of(before[at]) <= stone.depth < roof_of(after[at]) + 16 * px
     } else {
       ends_off_the_roofs(course, flight) and every i, cabin in after {
-        if cabin.heap.size < capacity and is_in_line_with(stone, cabin) {
+        if can_take(cabin, stone) and is_in_line_with(stone, cabin) {
           not (roof_of(cabin) <= stone.depth < roof_of(before[i]) + 16 * px)
         }
       }
