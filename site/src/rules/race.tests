@@ -183,3 +183,14 @@ test "a sheltered cabin gets just one stone a beat, and only before a low passag
   expect load_under_rivals(:dip(:laundry, :tank), 0, :red) == 78
   expect load_under_rivals(:dash(:tank), 0, :red) < 60
 }
+
+test "a cabin that rocks under an open sky gets only the hail that falls" {
+  var race = alone_in_a_storm(), fallen = 0
+  for tick in 0..360 {
+    rocking = Controls { pace: :linger, lean: if tick / 20 % 2 == 0 { :back } else { :forward } }
+    _ = play(edit race, rocking, 1)
+    fallen += race.course.legs[0].storm.stones_at(race.tick).size
+  }
+
+  expect race.hailed == fallen
+}
