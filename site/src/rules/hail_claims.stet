@@ -87,7 +87,8 @@ pub spec fn is_reported(flight: Flight, events: [Event]) -> Bool {
 }
 
 // The cabin has what it had, less what it spilled, plus what it caught. The only other way to gain
-// a stone is to be loading, and short of its share, on a beat.
+// a stone is to be loading, and short of its share, on a beat. A cabin that's trying to shed hail
+// never gains one that way.
 pub spec fn accounts_for_heap(before: Race, after: Race, at: Int) -> Bool {
   require 0 <= at < before.cabins.size
 
@@ -96,7 +97,8 @@ pub spec fn accounts_for_heap(before: Race, after: Race, at: Int) -> Bool {
   blown_in = now.heap.size - (was.heap.size - spilled + catches(after.flights, at))
   is_owed =
     is_beat(after.tick) and after.course.is_loading(now) and now.heap.size <= before.shares[at] + 1
-  blown_in == 0 or (blown_in == 1 and is_owed)
+  is_shedding = spilled > 0 or now.swing.tilt.abs() > 4 * degree
+  blown_in == 0 or (blown_in == 1 and is_owed and not is_shedding)
 }
 
 pub spec fn spills(stones: [Stone], line: Line) -> Int {

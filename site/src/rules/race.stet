@@ -8,6 +8,7 @@ import ./leg { Leg }
 import ./lines { Line, cables_are_gentle, px }
 import ./obstacle { Kind, Obstacle, touches }
 import ./storm { is_beat, ticks_per_beat }
+import ./swing { degree }
 
 part bump_claims, enough_hail, finish_claims, hail_claims
 
