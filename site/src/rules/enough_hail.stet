@@ -77,8 +77,8 @@ spec fn gets_its_share(before: Race, after: Race, at: Int) -> Bool {
   if not is_beat(before.tick) {
     now == was and after.shares[at] == before.shares[at]
   } else if before.course.is_loading(before.cabins[at]) {
-    after.shares[at] == before.share_in_hand(at) + 1
-      and now == max(was, min(after.shares[at], capacity))
+    due = if before.cabins[at].swing.is_steady() { min(after.shares[at], capacity) } else { 0 }
+    after.shares[at] == before.share_in_hand(at) + 1 and now == max(was, due)
   } else {
     now == was and after.shares[at] == 0
   }

@@ -1,5 +1,5 @@
-// Hailstones in the air. Every dot of hail in the picture is one of these, and a roof gains one
-// only by being in its way.
+// Hailstones in the air. Every dot of hail in the picture is one of these. A roof gains one by
+// being in its way, or else from the wind in `Race.blow_hail_in`.
 import ./cabin { Cabin, Source, carried, floor_drop, half_width }
 import ./lines { px }
 

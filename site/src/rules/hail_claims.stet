@@ -86,19 +86,36 @@ pub spec fn is_reported(flight: Flight, events: [Event]) -> Bool {
   }
 }
 
-// The cabin has what it had, less what it spilled, plus what it caught. The only other way to gain
-// a stone is to be loading, and short of its share, on a beat. A cabin that's trying to shed hail
-// never gains one that way.
-pub spec fn accounts_for_heap(before: Race, after: Race, at: Int) -> Bool {
+// What the cabin has beyond what it had, less what it spilled, plus what it caught.
+pub spec fn blown_onto(before: Race, after: Race, at: Int) -> Int {
   require 0 <= at < before.cabins.size
 
   (was, now) = (before.cabins[at], after.cabins[at])
-  spilled = spills(followed(after.flights), was.line) - spills(before.stones, was.line)
-  blown_in = now.heap.size - (was.heap.size - spilled + catches(after.flights, at))
+  now.heap.size - (was.heap.size - spilled_by(before, after, was.line) + catches(after.flights, at))
+}
+
+// The only way to gain such a stone is to be loading, and short of one's share, on a beat.
+pub spec fn accounts_for_heap(before: Race, after: Race, at: Int) -> Bool {
+  require 0 <= at < before.cabins.size
+
+  (now, blown_in) = (after.cabins[at], blown_onto(before, after, at))
   is_owed =
     is_beat(after.tick) and after.course.is_loading(now) and now.heap.size <= before.shares[at] + 1
-  is_shedding = spilled > 0 or now.swing.tilt.abs() > 4 * degree
-  blown_in == 0 or (blown_in == 1 and is_owed and not is_shedding)
+  blown_in == 0 or (blown_in == 1 and is_owed)
+}
+
+// A cabin that's tilted or spilling gains only the stones that fall on it.
+pub spec fn sheds_in_peace(before: Race, after: Race, at: Int) -> Bool {
+  require 0 <= at < before.cabins.size
+
+  now = after.cabins[at]
+  if spilled_by(before, after, now.line) > 0 or now.swing.tilt.abs() > 4 * degree {
+    blown_onto(before, after, at) == 0
+  }
+}
+
+pub spec fn spilled_by(before: Race, after: Race, line: Line) -> Int {
+  spills(followed(after.flights), line) - spills(before.stones, line)
 }
 
 pub spec fn spills(stones: [Stone], line: Line) -> Int {

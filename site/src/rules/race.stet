@@ -96,6 +96,7 @@ pub fn Race.step(edit self, controls: [Controls]) -> List<Event> {
   claim every flight in @flights { never_slips_through(old self, self, flight) }
   claim every flight in @flights { is_reported(flight, result) }
   claim every at in 0..@cabins.size { accounts_for_heap(old self, self, at) }
+  claim every at in 0..@cabins.size { sheds_in_peace(old self, self, at) }
   claim every cabin in @cabins { is_hailed_on(cabin.x, @course, @tick, followed(@flights)) }
 
   // The order of arrival is in finish_claims.stet.
@@ -116,7 +117,18 @@ pub fn Race.step(edit self, controls: [Controls]) -> List<Event> {
   @rock_all(controls)
   @release_hail()
   @let_hail_fall(edit events)
+  prove every at in 0..@cabins.size { blown_onto(old self, self, at) == 0 }
+  prove every cabin in @cabins {
+    if cabin.swing.is_steady() { spilled_by(old self, self, cabin.line) == 0 }
+  }
+
   @blow_hail_in()
+  prove every at, was in old @cabins {
+    if was.swing.is_steady() and controls[at].lean == :upright {
+      @cabins[at].swing.is_steady() and @cabins[at].heap.size >= was.heap.size
+    }
+  }
+
   @count_deliveries(events)
   events
 }
@@ -212,6 +224,10 @@ fn Race.rock_all(edit self, controls: [Controls]) {
   }
 
   claim every at, was in old @cabins {
+    if @cabins[at].swing.is_steady() { @cabins[at].heap == was.heap }
+  }
+
+  claim every at, was in old @cabins {
     if was.swing.is_steady() and controls[at].lean == :upright {
       @cabins[at].swing.is_steady() and @cabins[at].heap == was.heap
     }
@@ -290,16 +306,17 @@ fn news_of(stone: Stone, fate: Fate) -> Event? {
 
 // A rival who stayed overhead could keep nearly all of a storm's hail off a cabin. So a cabin
 // that's loading is sure of one stone a beat, and the wind blows it in if it hasn't fallen. An open
-// roof catches three times that.
+// roof catches three times that. A cabin that's rocking is light by choice, and gets no help.
 fn Race.blow_hail_in(edit self) {
   claim only_gains_hail(old @cabins, @cabins)
   claim every at in 0..@cabins.size { gets_its_share(old self, self, at) }
+  claim every at, was in old @cabins { was.swing.is_steady() or @cabins[at].heap == was.heap }
 
   if not is_beat(@tick) { return }
   for at in 0..@cabins.size {
     load = @cabins[at].load()
     @shares[at] = if @course.is_loading(@cabins[at]) { min(@shares[at], load) + 1 } else { 0 }
-    if load < min(@shares[at], capacity) {
+    if load < min(@shares[at], capacity) and @cabins[at].swing.is_steady() {
       @cabins[at].receive(:sky)
       @hailed += 1
     }

@@ -15,8 +15,10 @@ pub type Swing { pub readonly tilt: Int = 0, spin: Int = 0, slip: Int = 0 }
 pub fn Swing.new() -> Swing { Swing {} }
 
 // The cabin is within four degrees of upright, and isn't swinging fast enough to go further.
-pub spec fn Swing.is_steady(self) -> Bool {
-  @tilt.abs() <= 4 * degree and (@tilt + 5 * @spin).abs() <= 4 * degree and @spin.abs() <= 650
+pub fn Swing.is_steady(self) -> Bool {
+  -4 * degree <= @tilt <= 4 * degree
+    and -650 <= @spin <= 650
+    and (@tilt + 5 * @spin).abs() <= 4 * degree
 }
 
 // The cabin is a pendulum. It's well damped, so that almost any rhythm will rock it.
