@@ -60,3 +60,11 @@ test "each kind of obstacle is drawn where it bumps" {
     unseen.retain(kind => kind != obstacle.kind)
   }
 }
+
+test "the far end of the laundry hangs as low as it bumps" {
+  set_time_limit(5m)
+  var replay = Replay(:cruise)
+  replay.play_until(race => in_plain_sight(race)?.kind == :laundry)
+  laundry = in_plain_sight(replay.race) else panic("there was one")
+  expect [2, 4, 6, 8].any(inside => is_chalked(replay, laundry, 110, 170, inside))
+}
