@@ -34,6 +34,12 @@ fn expect_drawn_where_it_bumps(replay: Replay, obstacle: Obstacle) {
   expect [2, 4, 6, 8].any(inside => is_chalked(replay, obstacle, 0, width, inside))
   for outside in [6, 20, 50] { expect not is_chalked(replay, obstacle, 0, width, -outside) }
 
+  // Wherever a cabin is, it has something to hit. A player's head is a little lower than a goal.
+  nearby = List.filled_by(if obstacle.kind.is_low { 4 } else { 10 }, i => 2 + 2 * i)
+  for from in 0..=width - 78 by 26 {
+    expect nearby.any(inside => is_chalked(replay, obstacle, from, from + 78, inside))
+  }
+
   // It fills its width, and no more. A crossing slants up, so its far end is well inside.
   rows = [10, 20, 30, 40, 50, 62, 75, 92]
   for from in [0, width / 2 - 10, width - 18] {
