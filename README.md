@@ -37,7 +37,7 @@ The proofs cover every course that can be built, and any controls for any cabin.
 
 **A bump costs only time and a little dignity.**
 - Proved, of every tick: a cabin is bumped exactly when it starts the tick touching an obstacle that hasn't bumped it before. That stops it for a fixed time and adds one to its count, and takes no hail and no ground from anyone. Otherwise, a cabin that's still racing either moves forward or gets nearer the end of that stop, and it has arrived once it reaches the finish.
-- Only tested: that each bump is reported once, and that each kind of obstacle is drawn to within eight pixels of the height at which it bumps, and about as wide.
+- Only tested: that each bump is reported once, and that each kind of obstacle is drawn about as wide and as high as it bumps. Over each cabin's length, a crossing comes within eight pixels of that height, and anything else within twenty.
 
 The rivals, announcements, controls, results and saved times are only tested. No test listens to the sound.
 
@@ -47,7 +47,7 @@ The rivals, announcements, controls, results and saved times are only tested. No
 - Shelter can't starve you. While you linger in the thick of a storm before a low passage, you're sure of one stone for each beat (eight ticks) that you've lingered there, less what you spill. If your load falls behind that, the wind blows a stone straight onto your roof. An open roof catches three times as much, so this seldom happens.
 - Spilled stones keep the color of the cabin that they came from. Tanks, roofs in the city and the pitch count as the ground.
 - Storms stay put and never run out. A cabin can crawl but can't stop or reverse, so you can still leave a storm too light.
-- The whole cabin has to pass under a crossing, up to where it grips the cable. A crossing is drawn slanting up into the distance, and its near end gives the height that counts.
+- The whole cabin has to pass under a crossing, up to where it grips the cable.
 - After a bump, a cabin stands for a second, and then scrapes along until it's past or at a safe height.
 - You start at the back. The four cables change places at each pylon, so everyone has a turn on top.
 - Rivals have your controls and your top speed. They ease off when they're far ahead of you, and concentrate when they're behind.

@@ -40,7 +40,7 @@ fn expect_drawn_where_it_bumps(replay: Replay, obstacle: Obstacle) {
     expect nearby.any(inside => is_chalked(replay, obstacle, from, from + 78, inside))
   }
 
-  // It fills its width, and no more. A crossing slants up, so its far end is well inside.
+  // It fills its width, and no more.
   rows = [10, 20, 30, 40, 50, 62, 75, 92]
   for from in [0, width / 2 - 10, width - 18] {
     expect rows.any(inside => is_chalked(replay, obstacle, from, from + 20, inside))
