@@ -67,7 +67,7 @@ test "a bump costs dignity and no hail, and starting again forgets it" {
 test "on a phone, the panels fit the screen and leave the middle of it clear" {
   tab = open_game()
   board(tab)
-  for (width, height) in [(360, 740), (800, 370)] {
+  for (width, height) in [(360, 740), (800, 370), (640, 360)] {
     tab.resize(width, height)
     for panel in tab.bounding_boxes(css(".panel")) {
       expect panel.x >= 0.0 and panel.x + panel.width <= F64(width)
