@@ -1,5 +1,6 @@
 import test_tabs { css, wait }
 import ./helpers { board, load, open_game, text_of, wait_for }
+import ./picture/camera { Camera }
 import ./rules/script
 
 with test_tabs
@@ -72,6 +73,31 @@ test "on a phone, the panels fit the screen and leave the middle of it clear" {
     for panel in tab.bounding_boxes(css(".panel")) {
       expect panel.x >= 0.0 and panel.x + panel.width <= F64(width)
       expect panel.y + panel.height < 0.25 * F64(height) or panel.y > 0.72 * F64(height)
+    }
+  }
+}
+
+test "on any phone, either way up, no panel can hide the player's heap" {
+  set_time_limit(120s)
+  tab = open_game()
+
+  // This route starts with the longest words on the gauge.
+  board(tab, position: 2)
+  for short in [320, 360, 390, 430] {
+    for long in [short * 16 / 9, short * 2, short * 21 / 9] {
+      for (width, height) in [(short, long), (long, short)] {
+        tab.resize(width, height)
+
+        // A full roof on the lowest cable is 380 below the highest cable.
+        seen = Camera(0.0, F64(width), F64(height))
+        (highest, lowest) = (-seen.top * seen.scale, (380.0 - seen.top) * seen.scale)
+        panels = tab.bounding_boxes(css(".panel"))
+        for panel in panels {
+          expect panel.y + panel.height < highest or panel.y > lowest
+          expect panel.x >= 0.0 and panel.x + panel.width <= F64(width)
+          expect panels.count(other => other.overlaps(panel)) == 1
+        }
+      }
     }
   }
 }
