@@ -80,10 +80,11 @@ button.panel:hover {
 
 /* There's a pair of pads under each thumb. */
 .console {
+  --pads: 8.4rem;
   position: absolute;
   inset: auto 0.9rem 0.9rem;
   display: grid;
-  grid-template: "lean gauge pace" / 8.4rem minmax(0, 28rem) 8.4rem;
+  grid-template: "lean gauge pace" / var(--pads) minmax(0, 28rem) var(--pads);
   justify-content: space-between;
   align-items: end;
   gap: 0.4rem;
@@ -95,7 +96,11 @@ button.panel:hover {
   .console { font-size: 0.84rem; }
 }
 
-@media (max-width: 640px) {
+@media (max-height: 480px) {
+  .console { --pads: clamp(6rem, 17vw, 8.4rem); bottom: 0.6rem; }
+}
+
+@media (max-width: 640px) and (orientation: portrait) {
   .console { grid-template: "gauge gauge" "lean pace" / 1fr 1fr; }
   .countdown { top: 55%; }
 }

@@ -46,3 +46,8 @@ p { margin: 0; }
 
 .is-safe { border-color: var(--green); }
 .is-safe .advice { color: var(--green); }
+
+@media (max-height: 480px) {
+  .gauge { row-gap: 0.25em; padding-block: 0.2em; }
+  .scale { height: 10px; }
+}

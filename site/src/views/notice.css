@@ -19,3 +19,8 @@ p {
   font-size: clamp(0.85rem, 1.45vw, 1.4rem);
   font-style: italic;
 }
+
+@media (max-height: 480px) {
+  .notice { gap: 0.3em; padding-inline: 0.3em; }
+  p { font-size: 0.8rem; line-height: 1.15; }
+}

@@ -12,7 +12,7 @@ button {
   grid-template-rows: auto 2em;
   place-content: center;
   place-items: center;
-  min-width: 3.7rem;
+  min-width: 0;
   min-height: 4.4rem;
   padding: 0.2rem;
   font-size: 0.85rem;
@@ -30,4 +30,8 @@ button :global(svg) {
 button.panel[aria-pressed="true"] {
   background: var(--yellow);
   color: var(--slate);
+}
+
+@media (max-height: 480px) {
+  button { font-size: 0.75rem; }
 }

@@ -79,13 +79,13 @@ button {
 }
 
 @media (max-width: 640px), (max-height: 480px) {
-  .top-bar { grid-template-columns: auto 1fr minmax(0, 22rem) auto; background: none; }
+  .top-bar { grid-template-columns: auto minmax(5.5rem, 1fr) minmax(0, 22rem) auto; background: none; }
   .place { font-size: 2rem; }
   .clock { font-size: 1rem; }
   .dignity, .route-map { font-size: 0.84rem; }
 }
 
-@media (max-width: 640px) {
+@media (max-width: 640px) and (orientation: portrait) {
   .top-bar {
     grid-template: "place figures buttons" "map map map" "notice notice notice" / auto 1fr auto;
     padding-left: 0.9rem;
