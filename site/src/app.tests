@@ -35,6 +35,16 @@ test "a pause stops the clock, and lets go of the keys" {
   expect tab.count(css(".console [aria-pressed=true]")) == 0
 }
 
+test "a race stays paused if Escape is held a little too long" {
+  tab = open_game()
+  board(tab)
+  tab.key_down("escape")
+  tab.key_repeat("escape")
+  tab.key_up("escape")
+  wait(1s)
+  expect tab.is_visible("Carry on")
+}
+
 test "leaving the tab pauses a race, but not the menu" {
   tab = open_game()
   tab.hide()
