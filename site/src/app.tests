@@ -35,14 +35,24 @@ test "a pause stops the clock, and lets go of the keys" {
   expect tab.count(css(".console [aria-pressed=true]")) == 0
 }
 
-test "a race stays paused if Escape is held a little too long" {
+test "a race stays paused however long the key that paused it is held" {
+  set_time_limit(120s)
   tab = open_game()
   board(tab)
-  tab.key_down("escape")
-  tab.key_repeat("escape")
-  tab.key_up("escape")
-  wait(1s)
-  expect tab.is_visible("Carry on")
+  tab.focus("Pause")
+  key = each("enter", "escape", "p")
+  tab.key_down(key)
+  stopped_at = text_of(tab, ".clock")
+  for _ in 0..3 {
+    tab.key_repeat(key)
+    wait(600ms)
+  }
+
+  tab.key_up(key)
+  expect tab.is_visible("Carry on") and text_of(tab, ".clock") == stopped_at
+  tab.press(key)
+  wait(600ms)
+  expect text_of(tab, ".clock") != stopped_at
 }
 
 test "leaving the tab pauses a race, but not the menu" {
