@@ -2,12 +2,21 @@ import widgets/dialog
 import ../game
 import ./chalked { Chalked }
 
+fn press(event: KeyEvent) {
+  if event.repeat {
+    // The key that opened the dialog may still be down, and mustn't close it.
+    if event.key != "Tab" { event.prevent_default() }
+  } else if event.key == "p" {
+    game.resume()
+  }
+}
+
 pub view Pause() {
   <dialog.Dialog
     class="panel"
     aria-label="Paused"
     on.close={game.resume()}
-    on.keydown={if event.key == "p" and not event.repeat { game.resume() }}
+    on.keydown={press(event)}
   >
     <h2><Chalked text="A scheduled stop"/></h2>
     <p>"The service is pausing to admire Illimani. The hail has agreed to wait."</p>
