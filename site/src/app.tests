@@ -55,6 +55,16 @@ test "a race stays paused however long the key that paused it is held" {
   expect text_of(tab, ".clock") != stopped_at
 }
 
+test "the browser's own shortcuts don't end a pause" {
+  tab = open_game()
+  board(tab)
+  tab.press("p")
+  for chord in ["ctrl+p", "alt+p", "ctrl+shift+p"] {
+    tab.press(chord)
+    expect tab.is_visible("Carry on")
+  }
+}
+
 test "leaving the tab pauses a race, but not the menu" {
   tab = open_game()
   tab.hide()
