@@ -1,4 +1,5 @@
 import widgets/dialog
+import widgets/shortcuts
 import ../game
 import ./chalked { Chalked }
 
@@ -6,7 +7,7 @@ fn press(event: KeyEvent) {
   if event.repeat {
     // The key that opened the dialog may still be down, and mustn't close it.
     if event.key != "Tab" { event.prevent_default() }
-  } else if event.key == "p" {
+  } else if shortcuts.keys_of(event) == "p" {
     game.resume()
   }
 }
