@@ -18,7 +18,17 @@ const commands: List<shortcuts.Command<Shortcut>> = [
   shortcuts.Command { id: :restart, label: "Start again", keys: "r" },
 ]
 
-var listener = shortcuts.Listener()
+fn shortcut_for(event: KeyEvent) -> Shortcut? {
+  if event.repeat { return none }
+
+  // No shortcut is a sequence of keys, so the listener has nothing to remember.
+  var listener = shortcuts.Listener()
+  listener.press(event, commands)
+}
+
+// On a Colemak keyboard, the key that lingers types an R.
+expect shortcut_for(KeyEvent { key: "r", code: "KeyS" }) is none
+expect shortcut_for(KeyEvent { key: "r", code: "KeyR" }) == :restart
 
 fn run(shortcut: Shortcut) {
   match shortcut {
@@ -29,7 +39,7 @@ fn run(shortcut: Shortcut) {
 
 fn press(event: KeyEvent) {
   if not game.is_driving or event.ctrl or event.alt or event.meta { return }
-  if not event.repeat and @listener.press(event, commands) is some(shortcut) { run(shortcut) }
+  if shortcut_for(event) is some(shortcut) { run(shortcut) }
   lever = levers.lever_for(event.code) else return
   event.prevent_default()
   levers.hold(:key(event.code), lever)
