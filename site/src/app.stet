@@ -19,6 +19,9 @@ const commands: List<shortcuts.Command<Shortcut>> = [
 ]
 
 fn shortcut_for(event: KeyEvent) -> Shortcut? {
+  // A key that drives does nothing else, whatever letter the keyboard has put on it.
+  claim result is none or levers.lever_for(event.code) is none
+
   if event.repeat { return none }
 
   // No shortcut is a sequence of keys, so the listener has nothing to remember.
