@@ -12,21 +12,18 @@ import ./views/top_bar { TopBar }
 
 type Shortcut = pause | restart
 
-const commands: List<shortcuts.Command<Shortcut>> = [
-  shortcuts.Command { id: :pause, label: "Pause", keys: "p" },
-  shortcuts.Command { id: :pause, label: "Pause", keys: "escape" },
-  shortcuts.Command { id: :restart, label: "Start again", keys: "r" },
-]
+table shortcut_on(keys: Str) -> Shortcut? {
+  "p" or "escape" => :pause
+  "r"             => :restart
+  else            => none
+}
 
 fn shortcut_for(event: KeyEvent) -> Shortcut? {
   // A key that drives does nothing else, whatever letter the keyboard has put on it.
   claim result is none or levers.lever_for(event.code) is none
 
-  if event.repeat { return none }
-
-  // No shortcut is a sequence of keys, so the listener has nothing to remember.
-  var listener = shortcuts.Listener()
-  listener.press(event, commands)
+  if event.repeat or levers.lever_for(event.code) is not none { return none }
+  shortcut_on(try shortcuts.keys_of(event))
 }
 
 // On a Colemak keyboard, the key that lingers types an R.
@@ -42,7 +39,11 @@ fn run(shortcut: Shortcut) {
 
 fn press(event: KeyEvent) {
   if not game.is_driving or event.ctrl or event.alt or event.meta { return }
-  if shortcut_for(event) is some(shortcut) { run(shortcut) }
+  if shortcut_for(event) is some(shortcut) {
+    event.prevent_default()
+    run(shortcut)
+  }
+
   lever = levers.lever_for(event.code) else return
   event.prevent_default()
   levers.hold(:key(event.code), lever)
