@@ -1,5 +1,8 @@
-import ./helpers { loaded }
+import ./cabin { Controls }
+import ./helpers { loaded, rocking }
+import ./leg { Layout, Severity }
 import ./lines { px }
+import ./race { Race }
 import ./routes { Route }
 
 // The first storm is thick from 390 to 702. The laundry takes 50 stones, and the tank allows 44.
@@ -14,3 +17,36 @@ expect advice_at(900, 49) == :brace
 expect advice_at(1400, 45) == :rock
 expect advice_at(1400, 44) == :carry_on
 expect advice_at(9000, 100) == :carry_on
+
+// Does as the gauge says, and slows down to rock. A greedy driver also lingers through each storm
+// that has no needle after it, and so leaves it with a full roof.
+fn follow_the_gauge(race: Race, is_greedy: Bool) -> Controls {
+  me = race.cabin(:red)
+  if is_greedy and race.course.leg_at(me.x) is some(leg) and leg.obstacles.size < 3 {
+    if leg.storm.from <= me.x < leg.storm.to() { return Controls { pace: :linger } }
+  }
+
+  match advise(race.course, me) {
+    :linger => Controls { pace: :linger }
+    :rock => Controls { pace: :linger, lean: rocking(race.tick) }
+    else => Controls { pace: :hurry }
+  }
+}
+
+// Four legs take the cabin through all the heights of its cable. The rivals are left behind.
+test "the gauge gets a cabin through any leg without a bump, with time to shed a full roof" (
+  layout: Layout,
+  severity: Severity,
+  is_greedy: Bool,
+) {
+  set_time_limit(10m)
+  var course = Course()
+  for _ in 0..4 { course.add(layout, severity) }
+  var race = Race(course), controls = [Controls { pace: :linger }; 4]
+  while race.arrival_tick(:red) is none {
+    controls[0] = follow_the_gauge(race, is_greedy)
+    _ = race.step(controls)
+  }
+
+  expect race.cabin(:red).bumps == 0
+}

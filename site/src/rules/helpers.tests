@@ -9,6 +9,10 @@ pub fn loaded(line: Line, x: Int, load: Int) -> Cabin {
   cabin
 }
 
+pub fn rocking(tick: Int) -> Lean {
+  if tick / 20 % 2 == 0 { :back } else { :forward }
+}
+
 // Drivers who each try something else about three times a second.
 pub fn fidget(edit controls: [Controls], edit rng: Rng) {
   for edit held in controls {

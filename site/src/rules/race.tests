@@ -1,6 +1,6 @@
 import random
 import ./cabin { Source }
-import ./helpers { fidget, loaded }
+import ./helpers { fidget, loaded, rocking }
 import ./leg { Layout, Severity }
 import ./routes { Route }
 
@@ -161,9 +161,7 @@ fn load_under_rivals(layout: Layout, severity: Severity, victim: Line) -> Int {
   leg = copy course.legs[0]
   var race = Race { course, cabins: Line.all.map(line => Cabin(line, leg.storm.from - 200 * px)) }
   ticks = (leg.storm.to() - race.cabin(victim).x) / 50 + 4
-  plan = List.filled_by(ticks, tick => {
-    [Controls { pace: :linger, lean: if tick / 20 % 2 == 0 { :back } else { :forward } }; 4]
-  })
+  plan = List.filled_by(ticks, tick => [Controls { pace: :linger, lean: rocking(tick) }; 4])
 
   race.linger_through(leg, Int(victim), plan)
   expect race.cabin(victim).x >= leg.storm.to()
@@ -178,6 +176,26 @@ test "rivals who stay overhead all through a storm can't keep a cabin too light"
   }
 }
 
+// The proof is about a cabin that's already slow when it reaches the storm.
+test "nor can they if it arrives at full speed, and brakes only once it's in the thick" (
+  severity: Severity,
+) {
+  set_time_limit(5m)
+  var course = Course()
+  course.add(:dip(:laundry, :tank), severity)
+  leg = copy course.legs[0]
+  var race = Race { course, cabins: Line.all.map(line => Cabin(line, 0)) }
+  while race.cabin(:red).x <= leg.obstacles[0].exit() {
+    is_in_thick = leg.storm.from <= race.cabin(:red).x < leg.storm.to()
+    pace = if is_in_thick { Pace.linger } else { Pace.hurry }
+    var controls = [Controls { pace, lean: rocking(race.tick) }; 4]
+    controls[0].lean = :upright
+    _ = race.step(controls)
+  }
+
+  expect race.cabin(:red).bumps == 0
+}
+
 // The gentlest storm is thick for 312 pixels, which is 78 beats. A dash's is thick for 169.
 test "a sheltered cabin gets just one stone a beat, and only before a low passage" {
   expect load_under_rivals(:dip(:laundry, :tank), 0, :red) == 78
@@ -187,8 +205,7 @@ test "a sheltered cabin gets just one stone a beat, and only before a low passag
 test "a cabin that rocks under an open sky gets only the hail that falls" {
   var race = alone_in_a_storm(), fallen = 0
   for tick in 0..360 {
-    rocking = Controls { pace: :linger, lean: if tick / 20 % 2 == 0 { :back } else { :forward } }
-    _ = play(edit race, rocking, 1)
+    _ = play(edit race, Controls { pace: :linger, lean: rocking(tick) }, 1)
     fallen += race.course.legs[0].storm.stones_at(race.tick).size
   }
 
