@@ -20,7 +20,7 @@ test "however a cabin has been rocked, it's steady after half a second upright" 
     for _ in 0..ticks { _ = cabin.rock(lean) }
   }
 
-  claim cabin.swing.is_steady()
+  expect cabin.swing.is_steady()
 }
 
 test "a steady lean spills only the top of the heap" {
