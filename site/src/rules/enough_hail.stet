@@ -28,7 +28,11 @@ pub fn Race.linger_through(edit self, leg: Leg, at: Int, plan: [[Controls; 4]]) 
     var controls = rivals
     controls[at].lean = :upright
     if @cabins[at].x < leg.storm.to() { controls[at].pace = :linger }
+    spec before = self
     _ = @step(controls)
+    prove if before.cabins[at].x < leg.storm.to() {
+      @cabins[at].is_lingering() and @cabins[at].x <= before.cabins[at].x + Pace.linger.speed
+    }
   }
 }
 
