@@ -80,7 +80,7 @@ pub spec fn is_reported(flight: Flight, events: [Event]) -> Bool {
   match (flight.to.source, flight.fate) {
     (:roof(from), :stopped_by(kind)) => events.has(:sprinkled(from, kind))
     (:roof(from), :caught(at)) => every onto: Line {
-      if Int(onto) == at and onto != from { events.has(:showered(from, onto)) }
+      if Int(onto) == at { events.has(:showered(from, onto)) }
     }
     else => true
   }

@@ -298,7 +298,7 @@ fn settle(stone: Stone, course: Course, edit cabins: List<Cabin>) -> Fate {
 fn news_of(stone: Stone, fate: Fate) -> Event? {
   :roof(from) = stone.source else return none
   match fate {
-    :caught(at) if Line.all[at] != from => :showered(from, Line.all[at])
+    :caught(at) => :showered(from, Line.all[at])
     :stopped_by(kind) => :sprinkled(from, kind)
     else => none
   }
