@@ -17,6 +17,14 @@ It's written in Stet, whose pages are experimental, and has only been tried in C
     stet prove
     stet release        # writes the site to site/dist
 
+## Questions for the owner
+
+- **Should the wind help a sheltered cabin?** Its stone isn't drawn falling, but it's what makes sure of enough hail. Without it, a rival who stayed overhead could keep you too light.
+- **Should a full roof catch a spill?** Today the spill falls past it, so a cabin with 100 stones can't be sunk any further. The alternative is for the heap to overflow at its edges.
+- **Should a tank's legs stop hail?** A spill that drifts into them, or into the wall under the band or the pitch, stops there and is announced as if it had landed on top. Most spills that hit an obstacle do so that way. They could fall on to the street unannounced.
+- **Should the gauge tell you to slow down while you rock?** On the harder legs, a heavy cabin that rocks at cruising speed can still hit the match. Today the player has to find that out.
+- **Should a crossing bump a cabin before its hanger gets there?** A cabin counts as an upright box from its grip to its floor, so one that's only a little too high stops with its grip 27 pixels short of the pole.
+
 ## The rules that it keeps
 
 The proofs cover every course that can be built, and any controls for any cabin. They're about calls that return, and don't show that the code never panics. They stop at the rules: what's on the canvas is only tested, by reading pixels from some frames of the first route, at one size of window.
@@ -26,34 +34,40 @@ The proofs cover every course that can be built, and any controls for any cabin.
 - Only tested: that the dots don't hide each other, and that each of the four cabins is drawn with those dots, sagging by that much, on a cable that passes through its grip.
 
 **Spilled hail really falls, and weighs on whatever catches it.**
-- Proved, of every tick: each stone that has left a cloud is counted on a roof, in the air or on the ground. A stone that's rocked off a roof goes into the air. Each stone in the air goes down, and stops only at a roof, a tank, the band, the pitch or the street. If it goes from above a roof with room to straight below it, then it's caught, by that roof or by another in its way. None falls through a tank, the band or the pitch, and a spill that lands there or on another cabin is reported as an event.
-- Proved, of every tick: a heap is as large as it was, less what it spilled, plus what it caught. The one exception is a stone that the wind blows in, as described below.
-- Only tested: that rocking does spill a heap, and on which side, that falling stones are drawn where they are and keep their color, and that the events are announced and counted.
+- Proved, of every tick: each stone that has left a cloud is counted on a roof, in the air or on the ground. A stone that's rocked off a roof goes into the air. Each stone in the air goes down, and stops only at a roof, a tank, the band, the pitch or the street. If it goes from above a roof with room to straight below it, then it's caught, by the highest such roof in its way. But a cabin never catches its own spill. None falls through a tank, the band or the pitch, and a spill that lands there or on another cabin is reported as an event.
+- Proved, of every tick: a heap is as large as it was, less what it spilled, plus what it caught. The one exception is a stone that the wind blows in, as described below, and never onto a cabin that's tilted or spilling.
+- Only tested: that rocking does spill a heap, and from which edge of the roof, that falling stones are drawn where they are and keep their color, and that the events are announced and counted.
 
 **There's enough hail before each low passage.**
-- Proved: each low passage has a storm before it, with no tank, band or match in between. A cabin that enters the thick of it steady and at lingering speed, lingers all through it and doesn't lean, passes under without touching, whatever the rivals do. An empty cabin clears every other obstacle.
+- Proved: each low passage has a storm before it, with no tank, band or match in between. A cabin that enters the thick of it steady and at lingering speed, lingers all through it and doesn't lean, is heavy enough to miss the crossing, whatever the rivals do. If a tank stands under that crossing, the same cabin may be too heavy for it. An empty cabin clears every tank, band and match.
 - Proved: some load is always worked out as safe for what's ahead, and a cabin that carries such a load is touching nothing.
-- Only tested: that a cabin is steady (within about four degrees of upright) half a second after you stop rocking, that the cloud is shaded where the storm is thick, and that the gauge shows the safe loads. That there's time to shed a load before the next tank, band or match is only tested on the three fixed routes.
+- Only tested: that a cabin is steady (within about four degrees of upright) half a second after you stop rocking, that the cloud is shaded where the storm is thick, and that the gauge shows the safe loads.
+- Only tested, on generated legs: that there's still enough hail under a rival if you arrive at full speed and brake in the thick. And with no rival near, that doing as the gauge says, and lingering while you rock, gets you through without a bump. That includes passing between a crossing and a tank, and shedding a full roof in time.
 
 **A bump costs only time and a little dignity.**
 - Proved, of every tick: a cabin is bumped exactly when it starts the tick touching an obstacle that hasn't bumped it before. That stops it for a fixed time and adds one to its count, and takes no hail and no ground from anyone. Otherwise, a cabin that's still racing either moves forward or gets nearer the end of that stop, and it has arrived once it reaches the finish.
 - Only tested: that each bump is reported once, and that each kind of obstacle is drawn about as wide and as high as it bumps. Over each cabin's length, a crossing comes within eight pixels of that height, and anything else within twenty.
 
-The rivals, announcements, controls, results and saved times are only tested. No test listens to the sound.
+**Places go by who's ahead.**
+- Proved, of every tick: a place or a time never changes once it's given, and of the cabins that cross the line together, the one that's furthest past it comes first.
+
+It's also proved that a key that drives never pauses or restarts the race. The rest of the controls, the rivals, the announcements, the table of results and the saved times are only tested. No test listens to the sound.
 
 ## Choices that the brief left open
 
 - A roof holds 100 stones, and after that hail falls past it. A higher roof shelters a lower one.
-- Shelter can't starve you. While you linger in the thick of a storm before a low passage, you're sure of one stone for each beat (eight ticks) that you've lingered there, less what you spill. If your load falls behind that, the wind blows a stone straight onto your roof. An open roof catches three times as much, so this seldom happens.
+- Shelter can't starve you. While you linger in the thick of a storm before a low passage, your share grows by one stone a beat (eight ticks), and if you spill below it, it drops to what you have left. If you're steady and short of your share, the wind blows a stone straight onto your roof. An open roof catches three times as much, so this seldom happens.
 - Spilled stones keep the color of the cabin that they came from. Tanks, roofs in the city and the pitch count as the ground.
 - Storms stay put and never run out. A cabin can crawl but can't stop or reverse, so you can still leave a storm too light.
 - The whole cabin has to pass under a crossing, up to where it grips the cable.
 - After a bump, a cabin stands for a second, and then scrapes along until it's past or at a safe height.
+- The driving keys go by their place on the keyboard, and P and R by their letter. Where one key is both, as R is in Colemak, it drives.
+- A dead heat goes to red, then yellow, green and blue.
 - You start at the back. The four cables change places at each pylon, so everyone has a turn on top.
 - Rivals have your controls and your top speed. They ease off when they're far ahead of you, and concentrate when they're behind.
 
 ## The code
 
-In site/src, rules/ has the race and its claims, with no vars or views. What a whole tick promises is listed on `Race.step`, and spelled out in bump_claims.stet, hail_claims.stet and enough_hail.stet. picture/ draws a race on a canvas, and views/ has the markup. game.stet holds the state and the clock.
+In site/src, rules/ has the race and its claims, with no vars or views. What a whole tick promises is listed on `Race.step`, and spelled out in bump_claims.stet, hail_claims.stet, finish_claims.stet and enough_hail.stet. picture/ draws a race on a canvas, and views/ has the markup. game.stet holds the state and the clock.
 
 The page uses Stet's look, icons, dialog, shortcuts and data_table. It leaves out toasts, since an announcement replaces the last one beside the passenger, where toasts would stack up over the pads. The driving keys don't go through shortcuts, which hears a press but not a release.
