@@ -34,8 +34,9 @@ The proofs cover every course that can be built, and any controls for any cabin.
 - Only tested: that the dots don't hide each other, and that each of the four cabins is drawn with those dots, sagging by that much, on a cable that passes through its grip.
 
 **Spilled hail really falls, and weighs on whatever catches it.**
-- Proved, of every tick: each stone that has left a cloud is counted on a roof, in the air or on the ground. A stone that's rocked off a roof goes into the air. Each stone in the air goes down, and stops only at a roof, a tank, the band, the pitch or the street. If it goes from above a roof with room to straight below it, then it's caught, by the highest such roof in its way. But a cabin never catches its own spill. None falls through a tank, the band or the pitch, and a spill that lands there or on another cabin is reported as an event.
+- Proved, of every tick: each stone that has left a cloud is counted on a roof, in the air or on the ground. A stone that's rocked off a roof goes into the air. Each stone in the air goes down, and stops only at a roof, a tank, the band, the pitch or the street. If it goes from above a roof with room to straight below it, then it's caught, by that roof or by another in its way. But a cabin never catches its own spill. None falls through a tank, the band or the pitch, and a spill that lands there or on another cabin is reported as an event.
 - Proved, of every tick: a heap is as large as it was, less what it spilled, plus what it caught. The one exception is a stone that the wind blows in, as described below, and never onto a cabin that's tilted or spilling.
+- Proved of the one function that lands a stone, but not of a whole tick: if it reaches two roofs at once, the higher one catches it.
 - Only tested: that rocking does spill a heap, and from which edge of the roof, that falling stones are drawn where they are and keep their color, and that the events are announced and counted.
 
 **There's enough hail before each low passage.**
