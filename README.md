@@ -17,14 +17,6 @@ It's written in Stet, whose pages are experimental, and has only been tried in C
     stet prove
     stet release        # writes the site to site/dist
 
-## Questions for the owner
-
-- **Should the wind help a sheltered cabin?** Its stone isn't drawn falling, but it's what makes sure of enough hail. Without it, a rival who stayed overhead could keep you too light.
-- **Should a full roof catch a spill?** Today the spill falls past it, so a cabin with 100 stones can't be sunk any further. The alternative is for the heap to overflow at its edges.
-- **Should a tank's legs stop hail?** A spill that drifts into them, or into the wall under the band or the pitch, stops there and is announced as if it had landed on top. Most spills that hit an obstacle do so that way. They could fall on to the street unannounced.
-- **Should the gauge tell you to slow down while you rock?** On the harder legs, a heavy cabin that rocks at cruising speed can still hit the match. Today the player has to find that out.
-- **Should a crossing bump a cabin before its hanger gets there?** A cabin counts as an upright box from its grip to its floor, so one that's only a little too high stops with its grip 27 pixels short of the pole.
-
 ## The rules that it keeps
 
 The proofs cover every course that can be built, and any controls for any cabin. They're about calls that return, and don't show that the code never panics. They stop at the rules: what's on the canvas is only tested, by reading pixels from some frames of the first route, at one size of window.
@@ -56,11 +48,11 @@ It's also proved that a key that drives never pauses or restarts the race. The r
 
 ## Choices that the brief left open
 
-- A roof holds 100 stones, and after that hail falls past it. A higher roof shelters a lower one.
-- Shelter can't starve you. While you linger in the thick of a storm before a low passage, your share grows by one stone a beat (eight ticks), and if you spill below it, it drops to what you have left. If you're steady and short of your share, the wind blows a stone straight onto your roof. An open roof catches three times as much, so this seldom happens.
+- A roof holds 100 stones, and after that hail falls past it, even a rival's spill. A higher roof shelters a lower one.
+- Shelter can't starve you. While you linger in the thick of a storm before a low passage, your share grows by one stone a beat (eight ticks), and if you spill below it, it drops to what you have left. If you're steady and short of your share, the wind blows a stone straight onto your roof, and that stone isn't drawn falling. An open roof catches three times as much, so this seldom happens.
 - Spilled stones keep the color of the cabin that they came from. Tanks, roofs in the city and the pitch count as the ground.
 - Storms stay put and never run out. A cabin can crawl but can't stop or reverse, so you can still leave a storm too light.
-- The whole cabin has to pass under a crossing, up to where it grips the cable.
+- A cabin counts as an upright box, from its floor up to where it grips the cable. All of that has to pass under a crossing, so one that's too high bumps when its nose reaches the pole.
 - After a bump, a cabin stands for a second, and then scrapes along until it's past or at a safe height.
 - The driving keys go by their place on the keyboard, and P and R by their letter. Where one key is both, as R is in Colemak, it drives.
 - A dead heat goes to red, then yellow, green and blue.
