@@ -1,4 +1,6 @@
+import random
 import ./course { Course }
+import ./helpers { fidget }
 import ./leg { Layout, Severity }
 import ./race { Event }
 import ./routes { Route }
@@ -49,4 +51,34 @@ fn linger_from_empty(race: Race, me: Cabin, outlook: Outlook) -> Controls {
 
   is_loading = storm.from - 100 * px < me.x < storm.to() and me.load() < outlook.loads.least
   Controls { pace: if is_loading { :linger } else { :hurry } }
+}
+
+// Races a fidgeting player. In order of arrival, this gives each line's time, its bumps, and its
+// load added up over every tick.
+fn results_on(route: Route) -> List<(Line, Int, Int, Int)> {
+  var race = Race(route.course(0)), rng = random.new(7), player = [Controls {}], hauled = [0; 4]
+  while not race.is_over() {
+    fidget(edit player, edit rng)
+    _ = race.step(field(race, player[0]))
+    for at, cabin in race.cabins { hauled[at] += cabin.load() }
+  }
+
+  race.arrivals.map(it => (it.line, it.tick, race.cabin(it.line).bumps, hauled[Int(it.line)]))
+}
+
+// A saved time is only worth beating while the races stay the same.
+test "the same controls give the same loads, bumps, times and places as ever" {
+  set_time_limit(120s)
+  expect results_on(:commute) == [
+    (:green, 2724, 2, 105_497), (:yellow, 2818, 0, 78_217), (:blue, 2835, 0, 118_970),
+    (:red, 5065, 3, 22_392),
+  ]
+  expect results_on(:match_day) == [
+    (:green, 3886, 1, 146_199), (:yellow, 4039, 0, 123_473), (:blue, 4318, 1, 173_944),
+    (:red, 7596, 4, 41_402),
+  ]
+  expect results_on(:gran_poder) == [
+    (:green, 5400, 2, 212_185), (:yellow, 5784, 0, 199_124), (:blue, 6029, 2, 266_520),
+    (:red, 9663, 6, 67_192),
+  ]
 }
