@@ -2,6 +2,7 @@ import ./cabin { Controls }
 import ./helpers { loaded, rocking }
 import ./leg { Layout, Severity }
 import ./lines { px }
+import ./pilot
 import ./race { Race }
 import ./routes { Route }
 
@@ -49,4 +50,35 @@ test "the gauge gets a cabin through any leg without a bump, with time to shed a
   }
 
   expect race.cabin(:red).bumps == 0
+}
+
+const linger_and_rock = "Too heavy. Linger and rock!"
+
+// Someone who acts on the gauge's words, `delay` ticks late. `phase` shifts their rocking in time.
+data Player { delay: Int = 15, phase: Int = 0, seen: List<Advice> = [] }
+
+fn Player.follow(edit self, course: Course, cabin: Cabin) -> Controls {
+  tick = @seen.size
+  @seen.push(advise(course, cabin))
+  words = (@seen.get(tick - @delay) else Advice.carry_on).words.lower_ascii()
+  var controls = Controls { pace: :hurry }
+  if words.contains("rock") { controls = Controls { lean: rocking(tick + @phase) } }
+  if words.contains("linger") { controls.pace = :linger }
+  controls
+}
+
+test "following the gauge on Match Day clears the last match, against the usual rivals" {
+  set_time_limit(120s)
+  var race = Race(Route.match_day.course(0)), player = Player {}
+  while race.cabin(:red).x <= race.course.legs[5].obstacles[0].exit() {
+    _ = race.step(pilot.field(race, player.follow(race.course, race.cabin(:red))))
+  }
+
+  (past_the_wires, bumps) = (race.tick, race.cabin(:red).bumps)
+  while race.arrival_tick(:red) is none {
+    _ = race.step(pilot.field(race, player.follow(race.course, race.cabin(:red))))
+  }
+
+  expect race.cabin(:red).bumps == bumps
+  expect player.seen[past_the_wires..].any(it => it.words == linger_and_rock)
 }
