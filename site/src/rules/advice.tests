@@ -1,7 +1,7 @@
-import ./cabin { Controls }
+import ./cabin { Controls, Pace }
 import ./helpers { loaded, rocking }
-import ./leg { Layout, Severity }
-import ./lines { px }
+import ./leg { HighKind, Layout, LowKind, Severity }
+import ./lines { Line, px }
 import ./pilot
 import ./race { Race }
 import ./routes { Route }
@@ -82,3 +82,104 @@ test "following the gauge on Match Day clears the last match, against the usual 
   expect race.cabin(:red).bumps == bumps
   expect player.seen[past_the_wires..].any(it => it.words == linger_and_rock)
 }
+
+// What the gauge said, in order, with each run of the same words given once.
+fn Player.messages(self) -> List<Text> {
+  var messages = List<Text>()
+  for advice in @seen {
+    if messages.last() != advice.words { messages.push(advice.words) }
+  }
+
+  messages
+}
+
+type Delay = Int where 0 <= it <= 15
+type Phase = Int where 0 <= it < 40
+
+test "a player who's up to a quarter of a second late never hits what stands by itself" (
+  layout: Layout,
+  severity: Severity,
+  delay: Delay,
+  phase: Phase,
+  is_greedy: Bool,
+) {
+  set_time_limit(10m)
+  var course = Course()
+  for _ in 0..4 { course.add(layout, severity) }
+  var race = Race(course), controls = [Controls { pace: :linger }; 4]
+  var player = Player { delay, phase }
+  for leg in course.legs {
+    last = leg.obstacles[leg.obstacles.size - 1]
+    while race.cabin(:red).x <= last.exit() {
+      controls[0] = player.follow(course, race.cabin(:red))
+      if is_greedy and leg.storm.from <= race.cabin(:red).x < leg.storm.to() {
+        controls[0] = Controls { pace: :linger }
+      }
+
+      _ = race.step(controls)
+      expect not last.blocks(race.cabin(:red))
+    }
+  }
+}
+
+// A cabin that's passing `x` at a steady pace.
+fn passing(line: Line, x: Int, load: Int, pace: Pace) -> Cabin {
+  var run_up = Cabin(line, 0)
+  while run_up.speed < pace.speed { run_up.travel(pace, false) }
+  var cabin = loaded(line, x - run_up.x, load)
+  while cabin.x < x { cabin.travel(pace, false) }
+  cabin
+}
+
+// Follows the gauge under a clear sky until the next obstacle is behind, and mustn't touch it.
+fn Player.clear_next(edit self, course: Course, take cabin: Cabin) {
+  obstacle = course.next_obstacles(cabin.x)[0]
+  while cabin.x <= obstacle.exit() {
+    controls = @follow(course, cabin)
+    cabin.travel(controls.pace, false)
+    _ = cabin.rock(controls.lean)
+    expect not obstacle.blocks(cabin)
+  }
+}
+
+test "any load that leaves a crossing is shed in time, and slowing down doesn't change the words" (
+  low: LowKind,
+  high: HighKind,
+  severity: Severity,
+  delay: Delay,
+  phase: Phase,
+) {
+  set_time_limit(5m)
+  var course = Course()
+  course.add(:dip(low, high), severity)
+  (rock, carry_on) = (Advice.rock.words, Advice.carry_on.words)
+  calm: List<List<Text>> = [
+    [carry_on],
+    [rock, carry_on],
+    [linger_and_rock, carry_on],
+    [rock, linger_and_rock, carry_on],
+  ]
+  start = course.legs[0].obstacles[0].exit() + 1
+  for line in Line.all {
+    for pace in Pace.all {
+      for load in 0..=100 by 5 {
+        var player = Player { delay, phase }
+        player.clear_next(course, passing(line, start, load, pace))
+        expect calm.has(player.messages())
+      }
+    }
+  }
+}
+
+// What the gauge says to a player who leaves a leg's crossing at full speed.
+fn messages_after_crossing(route: Route, leg: Int, load: Int) -> List<Text> {
+  course = route.course(0)
+  var player = Player {}
+  player.clear_next(course, passing(:red, course.legs[leg].obstacles[0].exit() + 1, load, :hurry))
+  player.messages()
+}
+
+expect messages_after_crossing(:match_day, 5, 100) == [linger_and_rock, "Just right. Hurry!"]
+
+expect messages_after_crossing(:commute, 0, 55)
+  == ["Too heavy. Rock back and forward!", "Just right. Hurry!"]
