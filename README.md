@@ -37,6 +37,11 @@ The proofs cover every course that can be built, and any controls for any cabin.
 - Only tested: that a cabin is steady (within about four degrees of upright) half a second after you stop rocking, that the cloud is shaded where the storm is thick, and that the gauge shows the safe loads.
 - Only tested, on generated legs: that there's still enough hail under a rival if you arrive at full speed and brake in the thick. And with no rival near, that doing as the gauge says, and lingering while you rock, gets you through without a bump. That includes passing between a crossing and a tank, and shedding a full roof in time.
 
+**The gauge's advice can be followed.**
+- Proved: it says to hurry just when your load is safe, and to rock just when you're too heavy. Once it says to linger and rock, it doesn't go back to plain rocking on the next tick, however much you've slowed, unless you've reached the obstacle.
+- Only tested, on generated legs: with no rival near, a player who does as it says, up to a quarter of a second late, never hits a tank, band or match that stands by itself. Whether there's time to shed without lingering is only tested too.
+- It doesn't foresee what a rival tips on you later, so a spill at the last moment can still sink you into something.
+
 **A bump costs only time and a little dignity.**
 - Proved, of every tick: a cabin is bumped exactly when it starts the tick touching an obstacle that hasn't bumped it before. That stops it for a fixed time and adds one to its count, and takes no hail and no ground from anyone. Otherwise, a cabin that's still racing either moves forward or gets nearer the end of that stop, and it has arrived once it reaches the finish.
 - Only tested: that each bump is reported once, and that each kind of obstacle is drawn about as wide and as high as it bumps. Over each cabin's length, a crossing comes within eight pixels of that height, and anything else within twenty.
@@ -50,6 +55,7 @@ It's also proved that a key that drives never pauses or restarts the race. The r
 
 - A roof holds 100 stones, and after that hail falls past it, even a rival's spill. A higher roof shelters a lower one.
 - Shelter can't starve you. While you linger in the thick of a storm before a low passage, your share grows by one stone a beat (eight ticks), and if you spill below it, it drops to what you have left. If you're steady and short of your share, the wind blows a stone straight onto your roof, and that stone isn't drawn falling. An open roof catches three times as much, so this seldom happens.
+- The gauge says "Linger and rock!" if rocking at your present speed, or at cruising speed if you're slower, wouldn't shed enough with 0.4 seconds to spare. It allows for any thick of the storm on the way. The words stay until you're light enough or have reached the obstacle.
 - Spilled stones keep the color of the cabin that they came from. Tanks, roofs in the city and the pitch count as the ground.
 - Storms stay put and never run out. A cabin can crawl but can't stop or reverse, so you can still leave a storm too light.
 - A cabin counts as an upright box, from its floor up to where it grips the cable. All of that has to pass under a crossing, so one that's too high bumps when its nose reaches the pole.

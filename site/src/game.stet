@@ -1,6 +1,7 @@
 // The state of the game, and the clock that drives it.
 import ./levers
 import ./records
+import ./rules/advice { Advice, advise }
 import ./rules/announcer { Announcer }
 import ./rules/lines { ticks_per_second }
 import ./rules/pilot
@@ -20,6 +21,7 @@ pub var is_paused = false
 pub var route = Route.commute
 pub var race = Race(Route.commute.course(0))
 pub var announcer = Announcer(0)
+pub var next_step = Advice.carry_on
 pub var is_record = false
 
 // The part of a tick that has passed since the last one was played.
@@ -39,6 +41,7 @@ pub fn start(chosen: Route) {
   seed = Random.below(1_000_000_000)
   @race = Race(chosen.course(seed))
   @announcer = Announcer(seed)
+  @next_step = advise(@race.course, @race.cabin(:red), :carry_on)
   @phase = :counting(3 * ticks_per_count)
   @is_paused = false
 }
@@ -103,6 +106,7 @@ fn play_demonstration() {
 fn play_race() {
   load_before = @race.cabin(:red).load()
   events = @race.step(pilot.field(@race, levers.controls()))
+  @next_step = advise(@race.course, @race.cabin(:red), @next_step)
   load = @race.cabin(:red).load()
   if load > load_before { sound.patter(load) }
   if load < load_before { sound.spill() }

@@ -1,14 +1,14 @@
-import ./cabin { Controls, Pace }
+import ./cabin { Controls, half_width, Pace }
 import ./helpers { loaded, rocking }
 import ./leg { HighKind, Layout, LowKind, Severity }
 import ./lines { Line, px }
-import ./pilot
 import ./race { Race }
 import ./routes { Route }
+import ./storm { fringe_width }
 
 // The first storm is thick from 390 to 702. The laundry takes 50 stones, and the tank allows 44.
 fn advice_at(x: Int, load: Int) -> Advice {
-  advise(Route.commute.course(0), loaded(:red, x * px, load))
+  advise(Route.commute.course(0), loaded(:red, x * px, load), :carry_on)
 }
 
 expect advice_at(380, 0) == :find_hail
@@ -19,6 +19,23 @@ expect advice_at(1400, 45) == :rock
 expect advice_at(1400, 44) == :carry_on
 expect advice_at(9000, 100) == :carry_on
 
+// A cabin reaches the tank at 1961. Once it's scraping along, lingering would only waste time.
+expect advice_at(1960, 45) == :linger_and_rock
+expect advise(Route.commute.course(0), loaded(:red, 1961 * px, 60), :linger_and_rock) == :rock
+
+test "in a needle, the time to shed is measured to the tank under the crossing" {
+  var course = Course()
+  course.add(:needle(:laundry), 0)
+  for (x, expected) in [
+    (850, Advice.rock),
+    (1050, :linger_and_rock),
+    (1150, :linger_and_rock),
+    (1151, :rock),
+  ] {
+    expect advise(course, loaded(:red, x * px, 100), :carry_on) == expected
+  }
+}
+
 // Does as the gauge says, and slows down to rock. A greedy driver also lingers through each storm
 // that has no needle after it, and so leaves it with a full roof.
 fn follow_the_gauge(race: Race, is_greedy: Bool) -> Controls {
@@ -27,9 +44,9 @@ fn follow_the_gauge(race: Race, is_greedy: Bool) -> Controls {
     if leg.storm.from <= me.x < leg.storm.to() { return Controls { pace: :linger } }
   }
 
-  match advise(race.course, me) {
+  match advise(race.course, me, :carry_on) {
     :linger => Controls { pace: :linger }
-    :rock => Controls { pace: :linger, lean: rocking(race.tick) }
+    :rock | :linger_and_rock => Controls { pace: :linger, lean: rocking(race.tick) }
     else => Controls { pace: :hurry }
   }
 }
@@ -59,7 +76,7 @@ data Player { delay: Int = 15, phase: Int = 0, seen: List<Advice> = [] }
 
 fn Player.follow(edit self, course: Course, cabin: Cabin) -> Controls {
   tick = @seen.size
-  @seen.push(advise(course, cabin))
+  @seen.push(advise(course, cabin, @seen.last() else :carry_on))
   words = (@seen.get(tick - @delay) else Advice.carry_on).words.lower_ascii()
   var controls = Controls { pace: :hurry }
   if words.contains("rock") { controls = Controls { lean: rocking(tick + @phase) } }
@@ -183,3 +200,55 @@ expect messages_after_crossing(:match_day, 5, 100) == [linger_and_rock, "Just ri
 
 expect messages_after_crossing(:commute, 0, 55)
   == ["Too heavy. Rock back and forward!", "Just right. Hurry!"]
+
+test "a few stones from the very edge of a storm are shed in time, even at full speed" (
+  high: HighKind,
+  severity: Severity,
+  delay: Delay,
+  phase: Phase,
+) {
+  var course = Course()
+  course.add(:dash(high), severity)
+  leg = course.legs[0]
+  for line in Line.all {
+    for excess in 1..=5 {
+      load = leg.obstacles[0].safe_loads(line).most + excess
+      var player = Player { delay, phase }
+      player.clear_next(
+        course,
+        passing(line, leg.storm.to() + fringe_width + half_width, load, :hurry),
+      )
+    }
+  }
+}
+
+// How many ticks short of the obstacle the red cabin is when rocking has made it light enough.
+fn ticks_in_hand(take race: Race, obstacle: Obstacle, pace: Pace) -> Int {
+  var controls = [Controls { pace: :linger }; 4]
+  start = race.tick
+  while race.cabin(:red).load() > obstacle.safe_loads(:red).most {
+    controls[0] = Controls { pace, lean: rocking(race.tick - start) }
+    _ = race.step(controls)
+  }
+
+  (obstacle.entry() - race.cabin(:red).x) / pace.speed
+}
+
+test "under a storm or past it, the gauge says to linger just when a real race runs short of time" {
+  set_time_limit(5m)
+  var course = Course()
+  course.add(:dash(:football), each(0, 50, 100))
+  (pitch, pace) = (copy course.legs[0].obstacles[0], each(Pace.cruise, Pace.hurry))
+  var race = Race(course), controls = [Controls { pace: :linger }; 4]
+  controls[0].pace = pace
+  while race.cabin(:red).x < pitch.entry() {
+    advice = advise(course, race.cabin(:red), :carry_on)
+    if advice != :carry_on and race.tick % 4 == 0 {
+      in_hand = ticks_in_hand(race, pitch, pace)
+      if in_hand < 10 { expect advice == :linger_and_rock }
+      if in_hand > 40 { expect advice == :rock }
+    }
+
+    _ = race.step(controls)
+  }
+}

@@ -89,7 +89,7 @@ fn choose_lean(race: Race, cabin: Cabin, outlook: Outlook, habits: Habits) -> Le
   if victim.x > cabin.x { :forward } else { :back }
 }
 
-fn rocking(tick: Int) -> Lean {
+pub fn rocking(tick: Int) -> Lean {
   if tick / 20 % 2 == 0 { :back } else { :forward }
 }
 

@@ -2,12 +2,12 @@
 //
 // It's a row of narrow columns. On every beat, each column in the thick of it drops a stone, and so
 // do a few of those in the fringe on either side.
-import ./cabin { Pace }
+import ./cabin { Pace, half_width }
 import ./hail { Stone, cloud_depth, falling_speed, scatter }
 import ./lines { px }
 
-// A roof is three columns wide.
 pub const column_width = 26 * px
+pub const columns_per_roof = 2 * half_width / column_width
 pub const ticks_per_beat = 8
 const fringe_columns = 5
 pub const fringe_width = fringe_columns * column_width

@@ -8,7 +8,6 @@ pub view Gauge() {
   live load = game.race.cabin(:red).load()
   live outlook = game.race.course.outlook(game.race.cabin(:red))
   live safe = @outlook?.loads else Loads {}
-  live next_step = advice.advise(game.race.course, game.race.cabin(:red))
 
   <div class="gauge panel" class.is-safe={@safe.has(@load)}>
     <p class="next">
@@ -28,7 +27,7 @@ pub view Gauge() {
       ></div>
       <div class="level" style.width="{percent(@load)}%"></div>
     </div>
-    <p class="advice">{@next_step.words}</p>
+    <p class="advice">{game.next_step.words}</p>
   </div>
 }
 

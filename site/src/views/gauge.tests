@@ -31,3 +31,31 @@ test "doing as the gauge says gets you under the laundry and over the tank" {
   (left, right) = extent(tab, ".track .player", ".track")
   expect ((left + right) / 2.0).is_near(23.1, 1.0)
 }
+
+test "a full roof before the match is told to linger and rock, until it's light enough" {
+  set_time_limit(120s)
+  tab = open_game()
+  board(tab, position: 2)
+  load_up(tab)
+  tab.key_down("down")
+  wait_for(tab, ".load", "100 stones")
+  tab.key_up("down")
+  tab.key_down("up")
+  wait_for(tab, ".next", "Over the football match")
+  tab.key_down("down")
+  for key in ["left", "right", "left"] {
+    expect text_of(tab, ".advice") == "Too heavy. Linger and rock!"
+    tab.key_down(key)
+    wait(400ms)
+    tab.key_up(key)
+  }
+
+  rock(tab)
+  expect text_of(tab, ".advice") == "Just right. Hurry!"
+  tab.key_up("down")
+  wait_for(tab, ".next", "Over the brass band")
+  expect text_of(tab, ".dignity") == "Dignity intact"
+
+  tab.press("r")
+  expect text_of(tab, ".advice") == "Too light. Get under the thick of the cloud."
+}
