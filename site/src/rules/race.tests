@@ -111,26 +111,34 @@ test "a cabin that leads by one pixel wins, though the next crosses in the same 
   expect race.standings() == [:blue, :red, :yellow, :green]
 }
 
-// Drops a stone onto a course's second leg, far from any cabin, and returns what happens and the
-// last depth at which it's in the air. Both `x` and that depth are in pixels.
+// Follows one stone, far from any cabin, and returns what happens and each place where it's in the
+// air.
+fn throw(take course: Course, stone: Stone) -> (List<Event>, List<Stone>) {
+  var race = Race {
+    course,
+    cabins: Line.all.map(line => Cabin(line, -9000 * px)),
+    stones: [stone],
+    hailed: 1,
+  }
+
+  var events = List<Event>(), path = List<Stone>()
+  while not race.stones.is_empty() {
+    path.push(race.stones[0])
+    events.append(play(edit race, Controls {}, 1))
+  }
+
+  expect race.grounded == 1
+  (events, path)
+}
+
+// Drops a stone onto a course's second leg, and returns what happens and the last depth at which
+// it's in the air. Both `x` and that depth are in pixels.
 fn drop_onto(layout: Layout, x: Int, source: Source) -> (List<Event>, Int) {
   var course = Course()
   course.add(:dash(:tank), 0)
   course.add(layout, 0)
-  var race = Race {
-    course,
-    cabins: Line.all.map(line => Cabin(line, -9000 * px)),
-    stones: [Stone { x: (2200 + x) * px, depth: 0, source }],
-    hailed: 1,
-  }
-
-  var events = List<Event>(), depth = 0
-  while not race.stones.is_empty() {
-    depth = race.stones[0].depth / px
-    events.append(play(edit race, Controls {}, 1))
-  }
-
-  (events, depth)
+  (events, path) = throw(course, Stone { x: (2200 + x) * px, depth: 0, source })
+  (events, path[path.size - 1].depth / px)
 }
 
 // A stone falls 5.4 pixels a tick. Each of these ends at 2110 and has its top 255 down.
@@ -151,6 +159,11 @@ test "hail from the sky stops on the pitch too, and is nobody's doing" {
 test "a spill falls through a crossing, and into the tank under a needle" {
   expect drop_onto(:needle(:wires), 1170, :roof(:red)) == ([], 534)
   expect drop_onto(:needle(:wires), 1200, :roof(:red)) == ([:sprinkled(:red, :tank)], 361)
+}
+
+test "a spill that drifts into the legs of Match Day's first tank stops there, unannounced" {
+  stone = Stone { x: 639_412, depth: 52_258, drift: 624, source: :roof(:red) }
+  expect throw(Route.match_day.course(0), stone) == ([], [stone])
 }
 
 // Every cabin lingers through the first storm, side by side. All but the victim rock, so as to stay
