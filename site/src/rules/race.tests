@@ -1,7 +1,7 @@
 import random
 import ./cabin { Source }
 import ./helpers { fidget, loaded, rocking }
-import ./leg { Layout, Severity }
+import ./leg { HighKind, Layout, Severity }
 import ./routes { Route }
 
 // Plays with the same controls for every cabin, and returns all that happened.
@@ -164,6 +164,35 @@ test "a spill falls through a crossing, and into the tank under a needle" {
 test "a spill that drifts into the legs of Match Day's first tank stops there, unannounced" {
   stone = Stone { x: 639_412, depth: 52_258, drift: 624, source: :roof(:red) }
   expect throw(Route.match_day.course(0), stone) == ([], [stone])
+}
+
+// A spill leaves at its cabin's speed, give or take three pixels a tick.
+type Drift = Int where -300 <= it <= 880
+
+test "a spill from any side is announced just when it comes down on the top" (
+  kind: HighKind,
+  severity: Severity,
+  drift: Drift,
+) {
+  set_time_limit(5m)
+  var course = Course()
+  course.add(:dash(kind), severity)
+  target = copy course.legs[0].obstacles[0]
+
+  // As they're drawn, a tank's side starts 18 pixels below its edge, and a wall at least 62.
+  side = target.edge + (if kind == :tank { 18 } else { 62 }) * px
+  for x in target.from - 200 * px..target.to() + 100 * px by 37 * px {
+    for depth in target.edge - 60 * px..target.edge + 100 * px by 23 * px {
+      (events, flown) = throw(course, Stone { x, depth, drift, fall: 0, source: :roof(:red) })
+      end = flown[flown.size - 1].moved()
+      within = (flown + [end]).filter(it => target.from <= it.x <= target.to())
+      if not within.has(end) or within[0].depth >= side {
+        expect events == []
+      } else if within[0].depth < side - 12 * px {
+        expect events == [:sprinkled(:red, kind)]
+      }
+    }
+  }
 }
 
 // Every cabin lingers through the first storm, side by side. All but the victim rock, so as to stay
