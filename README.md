@@ -26,7 +26,8 @@ The proofs cover every course that can be built, and any controls for any cabin.
 - Only tested: that the dots don't hide each other, and that each of the four cabins is drawn with those dots, sagging by that much, on a cable that passes through its grip.
 
 **Spilled hail really falls, and weighs on whatever catches it.**
-- Proved, of every tick: each stone that has left a cloud is counted on a roof, in the air or on the ground. A stone that's rocked off a roof goes into the air. Each stone in the air goes down, and stops only at a roof, a tank, the band, the pitch or the street. If it goes from above a roof with room to straight below it, then it's caught, by that roof or by another in its way. But a cabin never catches its own spill. None falls through a tank, the band or the pitch, and a spill that lands there or on another cabin is reported as an event.
+- Proved, of every tick: each stone that has left a cloud is counted on a roof, in the air or on the ground. A stone that's rocked off a roof goes into the air. Each stone in the air goes down, and stops only at a roof, a tank, the band, the pitch or the street. If it goes from above a roof with room to straight below it, then it's caught, by that roof or by another in its way. But a cabin never catches its own spill. None falls through a tank, the band or the pitch.
+- Proved, of every tick: a spill that lands on another cabin is reported as an event. One that a tank, the band or the pitch stops is reported just when it came from above, and no other such landing is. For that, each stone is proved to remember the last top that it passed over. Its whole flight, and where that top is drawn, are only tested.
 - Proved, of every tick: a heap is as large as it was, less what it spilled, plus what it caught. The one exception is a stone that the wind blows in, as described below, and never onto a cabin that's tilted or spilling.
 - Proved of the one function that lands a stone, but not of a whole tick: if it reaches two roofs at once, the higher one catches it.
 - Only tested: that rocking does spill a heap, and from which edge of the roof, that falling stones are drawn where they are and keep their color, and that the events are announced and counted.
@@ -57,6 +58,7 @@ It's also proved that a key that drives never pauses or restarts the race. The r
 - Shelter can't starve you. While you linger in the thick of a storm before a low passage, your share grows by one stone a beat (eight ticks), and if you spill below it, it drops to what you have left. If you're steady and short of your share, the wind blows a stone straight onto your roof, and that stone isn't drawn falling. An open roof catches three times as much, so this seldom happens.
 - The gauge says "Linger and rock!" if rocking at your present speed, or at cruising speed if you're slower, wouldn't shed enough with 0.4 seconds to spare. It allows for any thick of the storm on the way. The words stay until you're light enough or have reached the obstacle.
 - Spilled stones keep the color of the cabin that they came from. Tanks, roofs in the city and the pitch count as the ground.
+- A spill is announced if it comes down on a tank's lid, the band's stage or the pitch. One that hits a tank's side or legs, or a wall, stops there unannounced.
 - Storms stay put and never run out. A cabin can crawl but can't stop or reverse, so you can still leave a storm too light.
 - A cabin counts as an upright box, from its floor up to where it grips the cable. All of that has to pass under a crossing, so one that's too high bumps when its nose reaches the pole.
 - After a bump, a cabin stands for a second, and then scrapes along until it's past or at a safe height.

@@ -8,6 +8,10 @@ import ./obstacle { Kind, Loads, Obstacle, safe_loads_are_safe, touches }
 // The clear run from the last pylon to the finish.
 const home_straight = 500 * px
 
+// How far a tank's lid is below its edge, and how far the water, the stage and the pitch are.
+const lid_drop = 12 * px
+const surface_drop = 50 * px
+
 pub type Course { pub readonly legs: List<Leg> = [] }
   claim every i in 0..@legs.size { @legs[i].start == i * span }
 
@@ -50,29 +54,55 @@ pub fn Course.is_loading(self, cabin: Cabin) -> Bool {
 }
 
 // The water, the stage and the pitch are about a person's height below the top of their obstacle.
-pub spec fn has_come_down_on(stone: Stone, obstacle: Obstacle) -> Bool {
+pub spec fn has_run_into(stone: Stone, obstacle: Obstacle) -> Bool {
   obstacle.kind is :tank | :band | :football
     and 0 <= stone.x - obstacle.from <= obstacle.kind.width
     and stone.depth - obstacle.edge > 50 * px
 }
 
-// The tank, stage or pitch that a stone has come down on.
+// The tank, stage or pitch that stops a stone, whether it came from above or from the side.
 pub fn Course.landing_place(self, stone: Stone) -> Kind? {
   // No hail falls through one of them, and none stops anywhere else.
   claim (result is none) == every leg in @legs {
-    every obstacle in leg.obstacles { not has_come_down_on(stone, obstacle) }
+    every obstacle in leg.obstacles { not has_run_into(stone, obstacle) }
   }
 
   claim if result is some(kind) {
     any leg in @legs {
-      any obstacle in leg.obstacles { obstacle.kind == kind and has_come_down_on(stone, obstacle) }
+      any obstacle in leg.obstacles { obstacle.kind == kind and has_run_into(stone, obstacle) }
     }
   }
 
   leg = try @leg_at(stone.x)
   leg.obstacles.first_where(it => {
-    not it.kind.is_low and it.from <= stone.x <= it.to() and stone.depth > it.edge + 50 * px
+    not it.kind.is_low and it.spans(stone.x) and stone.depth > it.edge + surface_drop
   })?.kind
+}
+
+// The stone is no lower than the lid, the stage or the pitch, and its next move is in line with it.
+pub spec fn passes_over(stone: Stone, obstacle: Obstacle) -> Bool {
+  0 <= stone.x + stone.drift - obstacle.from <= obstacle.kind.width and match obstacle.kind {
+    :tank => stone.depth - obstacle.edge <= 12 * px
+    :band | :football => stone.depth - obstacle.edge <= 50 * px
+    else => false
+  }
+}
+
+// The tank, band or pitch that a stone passes over in its next move.
+pub fn Course.top_below(self, stone: Stone) -> Obstacle? {
+  claim if result is some(obstacle) { @has(obstacle) and passes_over(stone, obstacle) }
+  claim every leg in @legs {
+    every obstacle in leg.obstacles {
+      if passes_over(stone, obstacle) { result == obstacle }
+    }
+  }
+
+  x = stone.x + stone.drift
+  leg = try @leg_at(x)
+  leg.obstacles.first_where(it => {
+    top = it.edge + (if it.kind == :tank { lid_drop } else { surface_drop })
+    not it.kind.is_low and it.spans(x) and stone.depth <= top
+  })
 }
 
 // The first obstacle that a cabin at `x` hasn't left behind, and then any that stands under it.

@@ -2,6 +2,7 @@
 // being in its way, or else from the wind in `Race.blow_hail_in`.
 import ./cabin { Cabin, Source, carried, floor_drop, half_width }
 import ./lines { px }
+import ./obstacle { Obstacle }
 
 const gravity = 22
 pub const falling_speed = 540
@@ -19,6 +20,8 @@ pub data Stone {
   drift: Int = 0,
   fall: Int = falling_speed,
   source: Source = :sky,
+  // The last tank, band or pitch that it has been straight above.
+  last_over: Obstacle? = none,
 }
 
 pub fn Stone.moved(self) -> Stone {
@@ -35,7 +38,7 @@ pub fn Stone.moved(self) -> Stone {
 pub fn spilled_from(cabin: Cabin, tick: Int) -> Stone {
   claim result.depth >= cabin.roof_depth() + catching_reach and result.fall >= 0
   claim result.depth <= cabin.depth() + floor_drop and (result.x - cabin.x).abs() == half_width
-  claim result.source == :roof(cabin.line)
+  claim result.source == :roof(cabin.line) and result.last_over is none
 
   side = if cabin.swing.tilt > 0 { 1 } else { -1 }
   Stone {

@@ -76,13 +76,39 @@ pub spec fn never_slips_through(before: Race, after: Race, flight: Flight) -> Bo
   }
 }
 
+// A stone remembers the last top that it passed over, and nothing else.
+pub spec fn remembers_tops(course: Course, flight: Flight) -> Bool {
+  flight.to.last_over == match course.top_below(flight.from) {
+    some(top) => some(top)
+    none => flight.from.last_over
+  }
+}
+
+// It has stayed within the width of something that it was above, so it didn't come in by the side.
+pub spec fn came_from_above(stone: Stone) -> Bool {
+  stone.last_over is some(top) and 0 <= stone.x - top.from <= top.kind.width
+}
+
 pub spec fn is_reported(flight: Flight, events: [Event]) -> Bool {
   match (flight.to.source, flight.fate) {
-    (:roof(from), :stopped_by(kind)) => events.has(:sprinkled(from, kind))
+    (:roof(from), :stopped_by(kind)) => if came_from_above(flight.to) {
+      events.has(:sprinkled(from, kind))
+    }
     (:roof(from), :caught(at)) => every onto: Line {
       if Int(onto) == at { events.has(:showered(from, onto)) }
     }
     else => true
+  }
+}
+
+// If it's reported that a spill landed on something, then one did come down on top of it.
+pub spec fn is_no_false_alarm(event: Event, flights: [Flight]) -> Bool {
+  if event is :sprinkled(from, kind) {
+    any flight in flights {
+      flight.to.source == :roof(from)
+        and flight.fate == :stopped_by(kind)
+        and came_from_above(flight.to)
+    }
   }
 }
 

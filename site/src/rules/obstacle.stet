@@ -17,6 +17,8 @@ pub data Obstacle { kind: Kind, from: Int, edge: Int }
 
 pub fn Obstacle.to(self) -> Int { @from + @kind.width }
 
+pub fn Obstacle.spans(self, x: Int) -> Bool { @from <= x <= @to() }
+
 // The first and the last place at which a cabin is level with it.
 pub fn Obstacle.entry(self) -> Int { @from - half_width }
 pub fn Obstacle.exit(self) -> Int { @to() + half_width }

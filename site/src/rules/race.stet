@@ -95,6 +95,8 @@ pub fn Race.step(edit self, controls: [Controls]) -> List<Event> {
   claim every flight in @flights { ends_fairly(old self, self, flight) }
   claim every flight in @flights { never_slips_through(old self, self, flight) }
   claim every flight in @flights { is_reported(flight, result) }
+  claim every event in result { is_no_false_alarm(event, @flights) }
+  claim every flight in @flights { remembers_tops(@course, flight) }
   claim every at in 0..@cabins.size { accounts_for_heap(old self, self, at) }
   claim every at in 0..@cabins.size { sheds_in_peace(old self, self, at) }
   claim every cabin in @cabins { is_hailed_on(cabin.x, @course, @tick, followed(@flights)) }
@@ -145,6 +147,7 @@ fn Race.drive_all(edit self, controls: [Controls], edit events: List<Event>) {
   claim every at, was in old @cabins { @cabins[at].swing == was.swing }
   claim @arrivals.size >= old @arrivals.size and @arrivals[..old @arrivals.size] == old @arrivals
   claim every arrival in @arrivals[old @arrivals.size..] { arrival.tick == @tick }
+  claim every event in events { (old events).has(event) or event is not :sprinkled(_, _) }
 
   for at, wanted in controls {
     invariant every done in 0..at { is_bumped_fairly(old self, self, done) }
@@ -261,6 +264,11 @@ fn Race.let_hail_fall(edit self, edit events: List<Event>) {
   claim followed(@flights) == old @stones and @stones == still_falling(@flights)
   claim every flight in @flights { fell_fairly(@course, old @cabins, @cabins, flight) }
   claim every flight in @flights { is_reported(flight, events) }
+  claim every flight in @flights { remembers_tops(@course, flight) }
+  claim every event in events {
+    (old events).has(event) or is_no_false_alarm(event, @flights)
+  }
+
   claim every at, was in old @cabins {
     @cabins[at].heap.size == was.heap.size + catches(@flights, at)
   }
@@ -273,11 +281,17 @@ fn Race.let_hail_fall(edit self, edit events: List<Event>) {
     invariant followed(@flights) == @stones[..i] and falling == still_falling(@flights)
     invariant every flight in @flights { fell_fairly(@course, old @cabins, @cabins, flight) }
     invariant every flight in @flights { is_reported(flight, events) }
+    invariant every flight in @flights { remembers_tops(@course, flight) }
+    invariant every event in events {
+      (old events).has(event) or is_no_false_alarm(event, @flights)
+    }
+
     invariant every at, was in old @cabins {
       @cabins[at].heap.size == was.heap.size + catches(@flights, at)
     }
 
-    stone = before.moved()
+    var stone = before.moved()
+    if @course.top_below(before) is some(top) { stone.last_over = top }
     fate = settle(stone, @course, edit @cabins)
     if fate == :still_falling { falling.push(stone) }
     if fate is :stopped_by(_) | :reached_street { @grounded += 1 }
@@ -299,7 +313,8 @@ fn news_of(stone: Stone, fate: Fate) -> Event? {
   :roof(from) = stone.source else return none
   match fate {
     :caught(at) => :showered(from, Line.all[at])
-    :stopped_by(kind) => :sprinkled(from, kind)
+    :stopped_by(kind) if stone.last_over is some(top) and top.spans(stone.x) =>
+      :sprinkled(from, kind)
     else => none
   }
 }
