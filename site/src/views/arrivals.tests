@@ -47,7 +47,8 @@ test "someone who only hurries comes last, and their time is kept" {
   rows = expected_rows()
   expect rows[3][0] == "4th You" and rows[3][3] == "0"
   expect text_of(tab, "tbody td, tbody th") == rows.map(row => row.join("|")).join("|")
-  expect text_of(tab, "h2") == "4th into Central" and tab.is_visible("Your best time yet!")
+  expect text_of(tab, "h2") == "4th into Central"
+  expect text_of(tab, ".verdict b") == "That's the time to beat."
   expect tab.bounding_box(css("table")).width < tab.bounding_box(css("dialog")).width
 
   tab.click("Next: Match Day")
