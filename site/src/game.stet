@@ -22,7 +22,7 @@ pub var route = Route.commute
 pub var race = Race(Route.commute.course(0))
 pub var announcer = Announcer(0)
 pub var next_step = Advice.carry_on
-pub var is_record = false
+pub var verdict = records.Verdict.no_record
 
 // The part of a tick that has passed since the last one was played.
 pub var lag = 0.0
@@ -117,7 +117,7 @@ fn play_race() {
 
 fn arrive() {
   @phase = :arrived
-  @is_record = records.submit(@route, @race.tick)
+  @verdict = records.submit(@route, @race.tick)
   levers.release_all()
   sound.fanfare()
 }

@@ -12,13 +12,26 @@ live saved = storage.slot("records", Records {})
 
 pub fn best(route: Route) -> Int? { Int(try @saved.value.best_ticks.get(route.name)) }
 
-// Saves the time if it's the best yet, and returns true if so.
-pub fn submit(route: Route, time: Int) -> Bool {
+// How a run compares with the route's saved time.
+pub type Verdict = first_time | new_best | no_record
+
+fn judge(time: Int, record: Int?) -> Verdict {
+  // Praise is for beating a saved time, and for nothing else.
+  claim (result == :new_best) == (record is some(to_beat) and time < to_beat)
+  claim (result == :first_time) == (record is none)
+
+  if record is some(to_beat) and to_beat <= time { :no_record } else { :new_best }
+}
+
+// Saves the time if it's the first or the best yet.
+pub fn submit(route: Route, time: Int) -> Verdict {
+  verdict = judge(time, best(route))
+
   // No two unscheduled services take the same course, so their times can't be compared.
-  if route == :unscheduled or (best(route) is some(record) and record <= time) { return false }
-  ticks = Ticks.of(time) else return false
+  if route == :unscheduled or verdict == :no_record { return :no_record }
+  ticks = Ticks.of(time) else return :no_record
   @saved.change(
     it => it.best_ticks[route.name] = min(ticks, it.best_ticks.get(route.name) else ticks)
   )
-  true
+  verdict
 }

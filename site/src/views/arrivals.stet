@@ -30,7 +30,7 @@ pub view Arrivals() {
     <Board/>
     <p class="verdict">
       "Your dignity is {wording.dignity(game.race.cabin(:red).bumps)}. Your passenger did not look up."
-      if game.is_record {
+      if game.verdict == :new_best {
         " "
         <b>"Your best time yet!"</b>
       } else if records.best(game.route) is some(best) {
