@@ -63,6 +63,7 @@ It's also proved that a key that drives never pauses or restarts the race. The r
 - A cabin counts as an upright box, from its floor up to where it grips the cable. All of that has to pass under a crossing, so one that's too high bumps when its nose reaches the pole.
 - After a bump, a cabin stands for a second, and then scrapes along until it's past or at a safe height.
 - The driving keys go by their place on the keyboard, and P and R by their letter. Where one key is both, as R is in Colemak, it drives.
+- Your first time on a fixed route is "the time to beat". Only a faster one is "your best time yet".
 - A dead heat goes to red, then yellow, green and blue.
 - You start at the back. The four cables change places at each pylon, so everyone has a turn on top.
 - Rivals have your controls and your top speed. They ease off when they're far ahead of you, and concentrate when they're behind.

@@ -20,7 +20,8 @@ fn judge(time: Int, record: Int?) -> Verdict {
   claim (result == :new_best) == (record is some(to_beat) and time < to_beat)
   claim (result == :first_time) == (record is none)
 
-  if record is some(to_beat) and to_beat <= time { :no_record } else { :new_best }
+  best_time = record else return :first_time
+  if time < best_time { :new_best } else { :no_record }
 }
 
 // Saves the time if it's the first or the best yet.

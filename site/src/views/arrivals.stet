@@ -33,6 +33,9 @@ pub view Arrivals() {
       if game.verdict == :new_best {
         " "
         <b>"Your best time yet!"</b>
+      } else if game.verdict == :first_time {
+        " "
+        <b>"That's the time to beat."</b>
       } else if records.best(game.route) is some(best) {
         " Your best is {wording.clock(best)}."
       }

@@ -1,5 +1,5 @@
 import test_tabs { BrowserTab, css, wait }
-import ../helpers { open_game, text_of, wait_for }
+import ../helpers { board, open_game, text_of, wait_for }
 import ../rules/cabin { Controls }
 import ../rules/pilot
 import ../rules/race { Race }
@@ -69,3 +69,23 @@ test "a slower time doesn't replace the best" {
   wait(1s)
   expect text_of(tab, "nav em") == "Best 0:30.5"
 }
+
+test "a first run sets the time to beat, and a faster one is praised" {
+  set_time_limit(5m)
+  tab = open_game()
+  tab.resize(390, 440)
+  board(tab)
+  wait_for(tab, ".verdict", "Your dignity")
+  expect text_of(tab, ".verdict").ends_with("look up. That's the time to beat.")
+  first_time = own_time(tab)
+  tab.click("All routes")
+  expect text_of(tab, "nav em") == "Best {first_time}"
+
+  hurry_to_central(tab)
+  expect text_of(tab, ".verdict").ends_with("look up. Your best time yet!")
+  second_time = own_time(tab)
+  tab.click("All routes")
+  expect second_time < first_time and text_of(tab, "nav em") == "Best {second_time}"
+}
+
+fn own_time(tab: BrowserTab) -> Text { text_of(tab, "tr:has(.line-red) > :nth-child(2)") }
