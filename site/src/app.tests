@@ -55,6 +55,20 @@ test "a race stays paused however long the key that paused it is held" {
   expect text_of(tab, ".clock") != stopped_at
 }
 
+test "P pauses and resumes a race with Caps Lock on" {
+  tab = open_game()
+  board(tab)
+  for is_paused in [true, false] {
+    // This sends a capital without Shift, as Caps Lock does. `press` would add Shift.
+    tab.key_down("P")
+    tab.key_up("P")
+    before = text_of(tab, ".clock")
+    wait(600ms)
+    expect tab.is_visible("Carry on") == is_paused
+    expect (text_of(tab, ".clock") == before) == is_paused
+  }
+}
+
 test "the browser's own shortcuts don't end a pause" {
   tab = open_game()
   board(tab)
