@@ -10,15 +10,15 @@ import ./chalk { Color, Point }
 
 pub data Replay { tab: BrowserTab, race: Race, pace: Pace }
 
-// Starts the first route, which has every kind of obstacle, and holds one pace all the way.
-pub fn Replay.new(pace: Pace) -> Replay {
+// Starts a route and holds a pace. The first route has every kind of obstacle.
+pub fn Replay.new(pace: Pace, route: Route = :commute) -> Replay {
   tab = open_game()
-  board(tab)
+  board(tab, position: Int(route) + 1)
   if pace != :cruise {
     tab.key_down(if pace == :hurry { "up" } else { "down" })
   }
 
-  Replay { tab, race: Race(Route.commute.course(0)), pace }
+  Replay { tab, race: Race(route.course(0)), pace }
 }
 
 // Goes on to the next frame that suits a test, so that tests needn't know how the rivals drive.

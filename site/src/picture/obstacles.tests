@@ -5,14 +5,17 @@ import ./helpers { Replay, on_screen }
 
 with test_tabs
 
-// The player's next obstacle, if all of it is in view with no cabin or falling stone in front.
-fn in_plain_sight(race: Race) -> Obstacle? {
-  next = try race.course.next_obstacles(race.cabin(:red).x).first()
-  (from, to) = (next.from - 30 * px, next.to() + 30 * px)
+// It's among the player's next obstacles, and all in view with no cabin or falling stone in front.
+fn is_in_plain_sight(race: Race, obstacle: Obstacle) -> Bool {
+  (from, to) = (obstacle.from - 30 * px, obstacle.to() + 30 * px)
   is_hidden = on_screen(race, to, 0).x >= 1000.0
     or race.cabins.any(it => from - 50 * px < it.x < to + 50 * px)
-    or race.stones.any(it => from < it.x < to and (it.depth - next.edge).abs() < 70 * px)
-  if is_hidden { none } else { next }
+    or race.stones.any(it => from < it.x < to and (it.depth - obstacle.edge).abs() < 70 * px)
+  not is_hidden and race.course.next_obstacles(race.cabin(:red).x).has(obstacle)
+}
+
+fn in_plain_sight(race: Race) -> Obstacle? {
+  race.course.next_obstacles(race.cabin(:red).x).first_where(it => is_in_plain_sight(race, it))
 }
 
 // Looks for bold chalk in a row of pixels, which leaves out the city and the cables. The row is
@@ -49,8 +52,10 @@ fn expect_drawn_where_it_bumps(replay: Replay, obstacle: Obstacle) {
   for from in [-26, width + 18] {
     expect not rows.any(inside => is_chalked(replay, obstacle, from, from + 8, inside))
   }
+}
 
-  // The last dash of the guide is level with the edge, and is green if the load is safe.
+// The last dash of the guide is level with the edge, and is green if the load is safe.
+fn expect_guide_to(replay: Replay, obstacle: Obstacle) {
   dash = on_screen(replay.race, obstacle.from - 16 * px, obstacle.edge)
   is_safe = obstacle.safe_loads(:red).has(replay.race.cabin(:red).load())
   expect replay.shows(dash.x, dash.y, if is_safe { :green } else { :yellow })
@@ -63,6 +68,7 @@ test "each kind of obstacle is drawn where it bumps" {
     replay.play_until(race => in_plain_sight(race) is some(next) and unseen.has(next.kind))
     obstacle = in_plain_sight(replay.race) else panic("there was one")
     expect_drawn_where_it_bumps(replay, obstacle)
+    expect_guide_to(replay, obstacle)
     unseen.retain(kind => kind != obstacle.kind)
   }
 }
@@ -73,4 +79,15 @@ test "the far end of the laundry hangs as low as it bumps" {
   replay.play_until(race => in_plain_sight(race)?.kind == :laundry)
   laundry = in_plain_sight(replay.race) else panic("there was one")
   expect [2, 4, 6, 8].any(inside => is_chalked(replay, laundry, 110, 170, inside))
+}
+
+test "every obstacle on Match Day is drawn where it bumps, including all three of its needle" {
+  set_time_limit(10m)
+  var replay = Replay(:cruise, route: :match_day)
+  legs = copy replay.race.course.legs
+  expect legs[4].obstacles.map(it => it.kind) == [:laundry, :tank, :tank]
+  for obstacle in legs.flat_map(leg => leg.obstacles) {
+    replay.play_until(race => is_in_plain_sight(race, obstacle))
+    expect_drawn_where_it_bumps(replay, obstacle)
+  }
 }
