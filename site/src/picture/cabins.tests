@@ -1,4 +1,4 @@
-import test_tabs
+import test_tabs { BoundingBox, css }
 import ../rules/lines { px }
 import ../rules/race { Race }
 import ./chalk { Point }
@@ -16,13 +16,18 @@ fn is_in_plain_sight(race: Race, cabin: Cabin) -> Bool {
     and race.course.next_obstacles(cabin.x).all(it => it.entry() > cabin.x)
 }
 
-// Counts the dots of one color in a triangle that stands on a roof.
+// Counts the dots of one color in a triangle that stands on a roof, but for any still falling.
 fn dots_on(replay: Replay, roof: Point, color: Color) -> Int {
+  falling = replay.race.stones
+    .map(it => on_screen(replay.race, it.x, it.depth))
+    .filter(it => it.y < roof.y - 4.0)
   var count = 0
   for row in 0..11 {
     for i in 0..15 - row {
       x = roof.x + 5.2 * (F64(i) - F64(14 - row) / 2.0)
-      if replay.shows(x, roof.y - 4.0 - 4.5 * F64(row), color) { count += 1 }
+      y = roof.y - 4.0 - 4.5 * F64(row)
+      if falling.any(it => (it.x - x).hypot(it.y - y) < 5.0) { continue }
+      if replay.shows(x, y, color) { count += 1 }
     }
   }
 
@@ -30,15 +35,24 @@ fn dots_on(replay: Replay, roof: Point, color: Color) -> Int {
 }
 
 // Each stone sinks the grip by 2.5 pixels. The roof is 58 below that, and the floor 120.
+fn below_grip(race: Race, line: Line, drop: Int) -> Point {
+  cabin = race.cabin(line)
+  on_screen(race, cabin.x, line.rest_depth(cabin.x) + 250 * cabin.heap.size + drop * px)
+}
+
 fn expect_sag_to_match_heap(replay: Replay, line: Line) {
   cabin = replay.race.cabin(line)
-  grip = on_screen(replay.race, cabin.x, line.rest_depth(cabin.x) + 250 * cabin.heap.size)
-  roof = Point { ..grip, y: grip.y + 58.0 }
+  roof = below_grip(replay.race, line, 58)
   expect dots_on(replay, roof, :white) == cabin.heap.count(it => it == :sky)
   for other in Line.all.filter(it => it != line and cabin.heap.has(:roof(it))) {
     expect dots_on(replay, roof, color_of(other)) == cabin.heap.count(it => it == :roof(other))
   }
 
+  expect_to_hang_from_cable(replay, line)
+}
+
+fn expect_to_hang_from_cable(replay: Replay, line: Line) {
+  grip = below_grip(replay.race, line, 0)
   expect replay.shows(grip.x, grip.y + 120.0, color_of(line))
   expect not replay.shows(grip.x, grip.y + 125.0, color_of(line))
 
@@ -85,4 +99,24 @@ test "stones caught from a rival join the heap in that rival's color" {
   var replay = Replay(:hurry)
   replay.play_until(race => showered_line(race) is not none)
   expect_sag_to_match_heap(replay, showered_line(replay.race) else panic("there was one"))
+}
+
+test "the cabin, its heap and its sag are drawn to fit the window, clear of the panels" {
+  set_time_limit(5m)
+  (width, height, pixel_ratio) = each((640, 360, 3.0), (390, 800, 3.0), (1920, 1080, 1.0))
+  var replay = Replay(:cruise)
+  replay.play_until(race => race.tick == 228)
+  replay.resize(width, height, pixel_ratio: pixel_ratio)
+  replay.play_until(race => race.tick == 240)
+  cabin = replay.race.cabin(:red)
+  expect_to_hang_from_cable(replay, :red)
+  expect cabin.load() == 10 and dots_on(replay, below_grip(replay.race, :red, 58), :white) == 10
+
+  from = replay.in_window(on_screen(replay.race, cabin.x - 44 * px, cabin.depth()))
+  to = replay.in_window(on_screen(replay.race, cabin.x + 44 * px, cabin.depth() + 120 * px))
+  outline = BoundingBox { x: from.x, y: from.y, width: to.x - from.x, height: to.y - from.y }
+  expect not replay.tab.bounding_boxes(css(".top-bar > *, .panel")).any(it => it.overlaps(outline))
+
+  replay.play_until(race => is_loaded_and_in_sight(race, :red))
+  expect_sag_to_match_heap(replay, :red)
 }

@@ -8,7 +8,7 @@ import ../rules/race { Race }
 import ../rules/routes { Route }
 import ./chalk { Color, Point }
 
-pub data Replay { tab: BrowserTab, race: Race, pace: Pace }
+pub data Replay { tab: BrowserTab, race: Race, pace: Pace, width: Int = 1000, height: Int = 860 }
 
 // Starts a route and holds a pace. The first route has every kind of obstacle.
 pub fn Replay.new(pace: Pace, route: Route = :commute) -> Replay {
@@ -19,6 +19,13 @@ pub fn Replay.new(pace: Pace, route: Route = :commute) -> Replay {
   }
 
   Replay { tab, race: Race(route.course(0)), pace }
+}
+
+// The picture follows in the next frame.
+pub fn Replay.resize(edit self, width: Int, height: Int, pixel_ratio: F64 = 1.0) {
+  @tab.resize(width, height, pixel_ratio: pixel_ratio)
+  @width = width
+  @height = height
 }
 
 // Goes on to the next frame that suits a test, so that tests needn't know how the rivals drive.
@@ -43,6 +50,22 @@ pub fn on_screen(race: Race, x: Int, depth: Int) -> Point {
   Point { x: 250.0 + ahead, y: 235.0 + 0.08 * ahead + F64(depth) / 100.0 }
 }
 
+// Where a point from `on_screen` goes in this window. The picture is as large as it can be with 700
+// by 860 of it showing. Of any room to spare, 40% goes to the left of the player and 30% above.
+pub fn Replay.in_window(self, point: Point) -> Point {
+  (width, height) = (F64(@width), F64(@height))
+  scale = min(width / 700.0, height / 860.0)
+  Point {
+    x: scale * point.x + 0.4 * (width - 1000.0 * scale),
+    y: scale * point.y + 0.3 * (height - 860.0 * scale),
+  }
+}
+
+fn Replay.pixel_at(self, point: Point) -> TestColor {
+  place = @in_window(point)
+  @tab.color_at(css("#race"), place.x, place.y)
+}
+
 // How much of one chalk a pixel has, from 0 to 1. The grain mixes a chalk with the slate, and any
 // other mixture counts as none.
 fn chalk_in(pixel: TestColor, color: Color) -> F64 {
@@ -54,18 +77,18 @@ fn chalk_in(pixel: TestColor, color: Color) -> F64 {
 }
 
 pub fn Replay.chalk_at(self, x: F64, y: F64, color: Color) -> F64 {
-  chalk_in(@tab.color_at(css("#race"), x, y), color)
+  chalk_in(@pixel_at(Point { x, y }), color)
 }
 
 pub fn Replay.is_bold(self, point: Point, colors: [Color]) -> Bool {
-  pixel = @tab.color_at(css("#race"), point.x, point.y)
+  pixel = @pixel_at(point)
   colors.any(color => chalk_in(pixel, color) > 0.75)
 }
 
 // The grain dims single pixels, so this takes the brightest of a few.
 pub fn Replay.shows(self, x: F64, y: F64, color: Color) -> Bool {
-  nearby = [(0.0, 0.0), (0.0, -1.0), (0.0, 1.0), (-1.0, 0.0), (1.0, 0.0)]
-  nearby.any(((across, down)) => @chalk_at(x + across, y + down, color) > 0.6)
+  nearby = [0.0, -1.0, 1.0]
+  nearby.any(across => nearby.any(down => @chalk_at(x + across, y + down, color) > 0.6))
 }
 
 fn channels(color: Color) -> List<Int> {
