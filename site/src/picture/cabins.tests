@@ -120,3 +120,51 @@ test "the cabin, its heap and its sag are drawn to fit the window, clear of the 
   replay.play_until(race => is_loaded_and_in_sight(race, :red))
   expect_sag_to_match_heap(replay, :red)
 }
+
+// Where each stone of a cabin's heap is on the canvas.
+fn heap_on_screen(race: Race, line: Line) -> List<Point> {
+  (roof, tilt) = (below_grip(race, line, 58), tilt_of(race.cabin(line)))
+  heap.dots(race.cabin(line)).map(((seat, _)) => Point {
+    x: roof.x + seat.x * tilt.cos() - seat.y * tilt.sin(),
+    y: roof.y + seat.x * tilt.sin() + seat.y * tilt.cos(),
+  })
+}
+
+// Wherever no other heap is in front, the cabin's color runs just above the heap's top stones. This
+// returns how many of those there are.
+fn expect_rim(replay: Replay, line: Line) -> Int {
+  own = heap_on_screen(replay.race, line)
+  in_front = Line.all[..Int(line)].flat_map(other => heap_on_screen(replay.race, other))
+  crest = own.filter(dot => {
+    own.all(it => it.y >= dot.y or (it.x - dot.x).abs() > 3.0)
+      and in_front.all(it => (it.x - dot.x).hypot(it.y - dot.y + 7.0) > 12.0)
+  })
+
+  for dot in crest {
+    expect [5.0, 8.0, 11.0].any(up => replay.shows(dot.x, dot.y - up, color_of(line)))
+  }
+
+  crest.size
+}
+
+test "three heaps that overlap on Gran Poder can be told apart, each with its cabin" {
+  set_time_limit(5m)
+  var replay = Replay(:hurry, route: :gran_poder)
+  replay.resize(1366, 860)
+  replay.play_until(race => race.tick == 204)
+  replay.linger()
+  replay.play_until(race => race.tick == 300)
+  for line in [Line.yellow, :green, :blue] {
+    expect is_bunched(replay.race, line) and expect_rim(replay, line) >= 4
+  }
+}
+
+// The cabin is in view and has a heap, and another cabin overlaps it.
+fn is_bunched(race: Race, line: Line) -> Bool {
+  cabin = race.cabin(line)
+  60.0 < on_screen(race, cabin.x, 0).x < 940.0
+    and cabin.load() > 0
+    and race.cabins.count(it => {
+      (it.x - cabin.x).abs() < 60 * px and (it.depth() - cabin.depth()).abs() < 40 * px
+    }) > 1
+}

@@ -21,6 +21,12 @@ pub fn Replay.new(pace: Pace, route: Route = :commute) -> Replay {
   Replay { tab, race: Race(route.course(0)), pace }
 }
 
+// The newer key wins, so there's no need to let go of the other.
+pub fn Replay.linger(edit self) {
+  @tab.key_down("down")
+  @pace = :linger
+}
+
 // The picture follows in the next frame.
 pub fn Replay.resize(edit self, width: Int, height: Int, pixel_ratio: F64 = 1.0) {
   @tab.resize(width, height, pixel_ratio: pixel_ratio)
