@@ -168,3 +168,17 @@ fn is_bunched(race: Race, line: Line) -> Bool {
       (it.x - cabin.x).abs() < 60 * px and (it.depth() - cabin.depth()).abs() < 40 * px
     }) > 1
 }
+
+test "whenever cabins bunch, each heap is edged in its cabin's color, however it's tilted" {
+  set_time_limit(5m)
+  var replay = Replay(:hurry), edged = [0; 4], tilted = 0
+  for _ in 0..30 {
+    replay.play_until(race => Line.all.any(line => is_bunched(race, line)))
+    for line in Line.all.filter(line => is_bunched(replay.race, line)) {
+      edged[Int(line)] += expect_rim(replay, line)
+      if replay.race.cabin(line).swing.tilt.abs() > 10 * degree { tilted += 1 }
+    }
+  }
+
+  expect edged.all(it => it > 0) and tilted > 0
+}
