@@ -57,6 +57,7 @@ It's also proved that a key that drives never pauses or restarts the race. The r
 - A roof holds 100 stones, and after that hail falls past it, even a rival's spill. A higher roof shelters a lower one.
 - Shelter can't starve you. While you linger in the thick of a storm before a low passage, your share grows by one stone a beat (eight ticks), and if you spill below it, it drops to what you have left. If you're steady and short of your share, the wind blows a stone straight onto your roof, and that stone isn't drawn falling. An open roof catches three times as much, so this seldom happens.
 - The gauge says "Linger and rock!" if rocking at your present speed, or at cruising speed if you're slower, wouldn't shed enough with 0.4 seconds to spare. It allows for any thick of the storm on the way. The words stay until you're light enough or have reached the obstacle.
+- Each heap has a rim in its cabin's color. Where heaps overlap, yours is in front, then yellow, green and blue, and each covers the stones behind it.
 - Spilled stones keep the color of the cabin that they came from. Tanks, roofs in the city and the pitch count as the ground.
 - A spill is announced if it comes down on a tank's lid, the band's stage or the pitch. One that hits a tank's side or legs, or a wall, stops there unannounced.
 - Storms stay put and never run out. A cabin can crawl but can't stop or reverse, so you can still leave a storm too light.

@@ -3,7 +3,7 @@ import ../rules/cabin { Cabin, Source, roof_drop }
 import ../rules/lines { Line }
 import ../rules/swing { degree }
 import ./camera { grip_of, pixels }
-import ./chalk { Chalk, Color, circle, color_of }
+import ./chalk { Chalk, Color, circle, color_of, through }
 import ./heap
 
 const body = "M-39 0 L39 0 Q44 26 38 52 Q36 62 25 62 L-25 62 Q-36 62 -38 52 Q-43 26 -39 0 Z"
@@ -43,9 +43,12 @@ fn draw_cabin(chalk: Chalk, cabin: Cabin, lag: F64) {
   })
 }
 
+// A rim in the cabin's color says whose heap it is, and parts it from any heap behind.
 fn draw_heap(chalk: Chalk, cabin: Cabin, lag: F64) {
+  if cabin.load() == 0 { return }
   grip = grip_of(cabin, lag)
   chalk.at(grip.x, grip.y + pixels(roof_drop), turn: tilt_of(cabin), () => {
+    chalk.outline(through(heap.rim(cabin.load())) + " Z", color_of(cabin.line))
     for (seat, source) in heap.dots(cabin) {
       chalk.dots([seat], heap.stone_radius, stone_color(source))
     }

@@ -121,27 +121,34 @@ test "the cabin, its heap and its sag are drawn to fit the window, clear of the 
   expect_sag_to_match_heap(replay, :red)
 }
 
-// Where each stone of a cabin's heap is on the canvas.
-fn heap_on_screen(race: Race, line: Line) -> List<Point> {
+// Where a point that's `up` above a seat of a heap is on the canvas. It tilts with the cabin.
+fn above_seat(race: Race, line: Line, seat: Point, up: F64) -> Point {
   (roof, tilt) = (below_grip(race, line, 58), tilt_of(race.cabin(line)))
-  heap.dots(race.cabin(line)).map(((seat, _)) => Point {
-    x: roof.x + seat.x * tilt.cos() - seat.y * tilt.sin(),
-    y: roof.y + seat.x * tilt.sin() + seat.y * tilt.cos(),
-  })
+  Point {
+    x: roof.x + seat.x * tilt.cos() - (seat.y - up) * tilt.sin(),
+    y: roof.y + seat.x * tilt.sin() + (seat.y - up) * tilt.cos(),
+  }
 }
 
 // Wherever no other heap is in front, the cabin's color runs just above the heap's top stones. This
 // returns how many of those there are.
 fn expect_rim(replay: Replay, line: Line) -> Int {
-  own = heap_on_screen(replay.race, line)
-  in_front = Line.all[..Int(line)].flat_map(other => heap_on_screen(replay.race, other))
-  crest = own.filter(dot => {
-    own.all(it => it.y >= dot.y or (it.x - dot.x).abs() > 3.0)
-      and in_front.all(it => (it.x - dot.x).hypot(it.y - dot.y + 7.0) > 12.0)
+  race = replay.race
+  in_front = race.cabins[..Int(line)].flat_map(other => {
+    heap.dots(other).map(((seat, _)) => above_seat(race, other.line, seat, 0.0))
   })
 
-  for dot in crest {
-    expect [5.0, 8.0, 11.0].any(up => replay.shows(dot.x, dot.y - up, color_of(line)))
+  seats = heap.dots(race.cabin(line)).map(it => it.0)
+  crest = seats.filter(seat => {
+    edge = above_seat(race, line, seat, 7.0)
+    seats.all(it => it.y >= seat.y or (it.x - seat.x).abs() > 3.0)
+      and in_front.all(it => (it.x - edge.x).hypot(it.y - edge.y) > 12.0)
+  })
+
+  // As with a cable, the grain can dim the whole width of so thin a line.
+  for seat in crest {
+    above = List.filled_by(9, i => above_seat(race, line, seat, 4.0 + F64(i)))
+    expect above.any(it => replay.chalk_at(it.x, it.y, color_of(line)) > 0.25)
   }
 
   crest.size
@@ -162,7 +169,7 @@ test "three heaps that overlap on Gran Poder can be told apart, each with its ca
 // The cabin is in view and has a heap, and another cabin overlaps it.
 fn is_bunched(race: Race, line: Line) -> Bool {
   cabin = race.cabin(line)
-  60.0 < on_screen(race, cabin.x, 0).x < 940.0
+  45.0 < on_screen(race, cabin.x, 0).x < 940.0
     and cabin.load() > 0
     and race.cabins.count(it => {
       (it.x - cabin.x).abs() < 60 * px and (it.depth() - cabin.depth()).abs() < 40 * px
@@ -171,7 +178,7 @@ fn is_bunched(race: Race, line: Line) -> Bool {
 
 test "whenever cabins bunch, each heap is edged in its cabin's color, however it's tilted" {
   set_time_limit(5m)
-  var replay = Replay(:hurry), edged = [0; 4], tilted = 0
+  var replay = Replay(:hurry, route: :gran_poder), edged = [0; 4], tilted = 0
   for _ in 0..30 {
     replay.play_until(race => Line.all.any(line => is_bunched(race, line)))
     for line in Line.all.filter(line => is_bunched(replay.race, line)) {
