@@ -1,0 +1,34 @@
+import test_tabs { BoundingBox, BrowserTab, css, wait }
+import ../helpers { board, open_game, text_of }
+
+with test_tabs
+
+fn has_chalk_in(tab: BrowserTab, area: BoundingBox) -> Bool {
+  for down in [0.25, 0.5, 0.75] {
+    for across in 0..area.width.to_int_clamped() by 4 {
+      pixel = tab.color_at(css("#race"), area.x + F64(across), area.y + down * area.height)
+      if pixel.a > 0 { return true }
+    }
+  }
+
+  false
+}
+
+// A test can't read a style sheet, so a solid background counts only if it's in the markup.
+fn is_on_bare_slate(tab: BrowserTab, words: Str) -> Bool {
+  tab.count(css(`.top-bar [style*="background-color: rgb(29, 38, 41)"]`), showing: words) > 0
+}
+
+test "on a phone, no line of the cloud runs through the words at the top" {
+  set_time_limit(120s)
+  (width, height) = each((640, 360), (390, 800))
+  tab = open_game()
+  tab.resize(width, height)
+  board(tab)
+  wait(4s)
+  expect text_of(tab, ".clock") == "0:04.0"
+  for part in [".place", ".clock", ".dignity", ".route-map"] {
+    expect is_on_bare_slate(tab, text_of(tab, part))
+      or not has_chalk_in(tab, tab.bounding_box(css(part)))
+  }
+}
