@@ -1,9 +1,10 @@
 import ../game
 import ./slate { Passenger }
+import ./wiped { Wiped }
 
 pub view Notice() {
   <div class="notice panel">
     <Passenger/>
-    <p role="status">"“{game.announcer.words}”"</p>
+    <Wiped><p role="status">"“{game.announcer.words}”"</p></Wiped>
   </div>
 }

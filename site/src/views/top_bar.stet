@@ -6,13 +6,16 @@ import ../rules/wording
 import ../sound
 import ./chalked { Chalked }
 import ./notice { Notice }
+import ./wiped { Wiped }
 
 pub view TopBar() {
   <div class="top-bar">
-    <p class="place"><Chalked text={wording.ordinal(game.race.place(:red))}/></p>
+    <div class="place"><Wiped><Chalked text={wording.ordinal(game.race.place(:red))}/></Wiped></div>
     <div class="figures">
-      <p class="clock">{wording.clock(game.race.tick)}</p>
-      <p class="dignity">"Dignity {wording.dignity(game.race.cabin(:red).bumps)}"</p>
+      <Wiped>
+        <p class="clock">{wording.clock(game.race.tick)}</p>
+        <p class="dignity">"Dignity {wording.dignity(game.race.cabin(:red).bumps)}"</p>
+      </Wiped>
     </div>
     <RouteMap/>
     <Notice/>
@@ -43,7 +46,7 @@ view RouteMap() {
         ></i>
       }
     </div>
-    {game.route.terminus}
+    <Wiped>{game.route.terminus}</Wiped>
   </div>
 }
 
