@@ -19,11 +19,11 @@ It's written in Stet, whose pages are experimental, and has only been tried in C
 
 ## The rules that it keeps
 
-The proofs cover every course that can be built, and any controls for any cabin. They're about calls that return, and don't show that the code never panics. They stop at the rules: what's on the canvas is only tested, by reading pixels from some frames of the first route, at one size of window.
+The proofs cover every course that can be built, and any controls for any cabin. They're about calls that return, and don't show that the code never panics. They stop at the rules: what's on the canvas is only tested, by reading pixels from some frames of the fixed routes. The player's cabin and heap are read on a phone either way up and on two larger screens, and the rest only at a desktop's size.
 
 **The sag matches the visible heap.**
 - Proved: a cabin hangs below its empty cable by the same distance for each stone on its roof, and its heap is laid out with one dot for each of those stones.
-- Only tested: that the dots don't hide each other, and that each of the four cabins is drawn with those dots, sagging by that much, on a cable that passes through its grip.
+- Only tested: that the dots of one heap don't hide each other, that heaps in a bunch are edged in their cabins' colors, and that each of the four cabins is drawn with those dots, sagging by that much, on a cable that passes through its grip.
 
 **Spilled hail really falls, and weighs on whatever catches it.**
 - Proved, of every tick: each stone that has left a cloud is counted on a roof, in the air or on the ground. A stone that's rocked off a roof goes into the air. Each stone in the air goes down, and stops only at a roof, a tank, the band, the pitch or the street. If it goes from above a roof with room to straight below it, then it's caught, by that roof or by another in its way. But a cabin never catches its own spill. None falls through a tank, the band or the pitch.
@@ -45,12 +45,12 @@ The proofs cover every course that can be built, and any controls for any cabin.
 
 **A bump costs only time and a little dignity.**
 - Proved, of every tick: a cabin is bumped exactly when it starts the tick touching an obstacle that hasn't bumped it before. That stops it for a fixed time and adds one to its count, and takes no hail and no ground from anyone. Otherwise, a cabin that's still racing either moves forward or gets nearer the end of that stop, and it has arrived once it reaches the finish.
-- Only tested: that each bump is reported once, and that each kind of obstacle is drawn about as wide and as high as it bumps. Over each cabin's length, a crossing comes within eight pixels of that height, and anything else within twenty.
+- Only tested: that each bump is reported once, and that each kind of obstacle, and every one on Match Day, is drawn about as wide and as high as it bumps. Over each cabin's length, a crossing comes within eight pixels of that height, and anything else within twenty.
 
 **Places go by who's ahead.**
 - Proved, of every tick: a place or a time never changes once it's given, and of the cabins that cross the line together, the one that's furthest past it comes first.
 
-It's also proved that a key that drives never pauses or restarts the race. The rest of the controls, the rivals, the announcements, the table of results and the saved times are only tested. No test listens to the sound.
+It's also proved that a key that drives never pauses or restarts the race, and that a time is judged a new best just when it beats a saved one. The rest of the controls, the rivals, the announcements, the bare slate behind the words at the top, what the results say and the saving of times are only tested. No test listens to the sound.
 
 ## Choices that the brief left open
 
