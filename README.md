@@ -10,12 +10,23 @@ A cable car race over La Paz, drawn in chalk on slate. You can't steer, but it's
 
 The four pads on the screen do the same for a finger or a mouse. P or Escape pauses, and R starts again. The gauge shows your load in stones, with the loads that pass the next obstacle in green. There are three fixed routes, whose best times are kept in your browser, and one that's different every time.
 
+Land eight stones on one rival within a second, and it suffers a minor delay. They can do the same to you.
+
 It's written in Stet, whose pages are experimental, and has only been tried in Chromium.
 
     stet run --watch    # serves it at http://127.0.0.1:8080, with Node 22.15 or later
     stet test           # the page's tests need Chromium
     stet prove
     stet release        # writes the site to site/dist
+
+## Delays
+
+- A cabin is delayed once it has caught eight stones spilled by one other cabin within 60 ticks, which is a second. Different cabins' stones don't add up, and the sky's never count. If two reach eight together, the one delay is credited to red, then yellow, green and blue.
+- For the next two seconds, it brakes to half its cruising speed and can't go faster. It can still linger and lean, and the delay keeps running out during a bump.
+- No stone counts during a delay or the three seconds after it, and then every count starts from nothing. Nor does one count on a cabin that's standing after a bump, or once either cabin has arrived. Such stones still land and weigh.
+- While you carry eight stones or more, a red ring marks the rival that a tip would land on and count against, and its arrow shows which way to lean. **The ring is an estimate.** It follows one average stone, as if everyone kept their speed and height. Real stones scatter, and a roof takes a moment to tilt.
+- Your stones that count against a rival show as tally marks beside it. A delayed cabin wears a "Minor delay" sign in the giver's color, and yours shows the seconds left.
+- A delay that you cause or suffer is announced at once, unless your own bump is being announced. The results give each driver's "Delays caused".
 
 ## The rules that it keeps
 
@@ -62,10 +73,12 @@ It's also proved that a key that drives never pauses or restarts the race, and t
 - A spill is announced if it comes down on a tank's lid, the band's stage or the pitch. One that hits a tank's side or legs, or a wall, stops there unannounced.
 - Storms stay put and never run out. A cabin can crawl but can't stop or reverse, so you can still leave a storm too light.
 - A cabin counts as an upright box, from its floor up to where it grips the cable. All of that has to pass under a crossing, so one that's too high bumps when its nose reaches the pole.
-- After a bump, a cabin stands for a second, and then scrapes along until it's past or at a safe height.
+- After a bump, a cabin stands for two seconds, and then scrapes along until it's past or at a safe height.
 - The driving keys go by their place on the keyboard, and P and R by their letter. Where one key is both, as R is in Colemak, it drives.
 - Your first time on a fixed route is "the time to beat". Only a faster one is "your best time yet".
 - A dead heat goes to red, then yellow, green and blue.
+- A rival that's off the screen is marked at that edge, at its height and in its color.
+- Every route goes from El Alto, over the brick hillsides, to the towers of the center, and each pylon gives its altitude.
 - You start at the back. The four cables change places at each pylon, so everyone has a turn on top.
 - Rivals have your controls and your top speed. They ease off when they're far ahead of you, and concentrate when they're behind.
 
