@@ -1,5 +1,5 @@
 // The cabins, with their heaps and their passengers.
-import ../rules/cabin { Cabin, Source, roof_drop }
+import ../rules/cabin { Cabin, Source, roof_drop, stall_ticks }
 import ../rules/lines { Line }
 import ../rules/swing { degree }
 import ./camera { grip_of, pixels }
@@ -25,7 +25,7 @@ pub fn draw(chalk: Chalk, cabins: [Cabin], lag: F64) {
 }
 
 pub fn tilt_of(cabin: Cabin) -> F64 {
-  shudder = F64(cabin.stall) * 0.004 * (F64(cabin.stall) * 0.7).sin()
+  shudder = 0.24 * F64(cabin.stall) / F64(stall_ticks) * (F64(cabin.stall) * 0.7).sin()
   (F64(cabin.swing.tilt) / F64(degree)).to_radians() + shudder
 }
 

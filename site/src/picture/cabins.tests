@@ -1,8 +1,9 @@
 import test_tabs { BoundingBox, css }
+import ../rules/cabin { Controls }
 import ../rules/lines { px }
 import ../rules/race { Race }
 import ./chalk { Point }
-import ./helpers { Replay, on_screen }
+import ./helpers { Replay, autopilot, on_screen }
 
 with test_tabs
 
@@ -65,7 +66,7 @@ fn expect_to_hang_from_cable(replay: Replay, line: Line) {
 
 test "every cabin shows each of its stones, sags by that many, and hangs from its cable" {
   set_time_limit(5m)
-  var replay = Replay(:cruise), unseen: List<Line> = Line.all
+  var replay = Replay(:hurry), unseen: List<Line> = Line.all
   while not unseen.is_empty() {
     replay.play_until(race => unseen.any(line => is_loaded_and_in_sight(race, line)))
     for line in unseen {
@@ -159,7 +160,7 @@ test "three heaps that overlap on Gran Poder can be told apart, each with its ca
   var replay = Replay(:hurry, route: :gran_poder)
   replay.resize(1366, 860)
   replay.play_until(race => race.tick == 204)
-  replay.linger()
+  replay.hold(Controls { pace: :linger })
   replay.play_until(race => race.tick == 300)
   for line in [Line.yellow, :green, :blue] {
     expect is_bunched(replay.race, line) and expect_rim(replay, line) >= 4
@@ -178,14 +179,13 @@ fn is_bunched(race: Race, line: Line) -> Bool {
 
 test "whenever cabins bunch, each heap is edged in its cabin's color, however it's tilted" {
   set_time_limit(5m)
-  var replay = Replay(:hurry, route: :gran_poder), edged = [0; 4], tilted = 0
-  for _ in 0..30 {
-    replay.play_until(race => Line.all.any(line => is_bunched(race, line)))
+  var replay = Replay(:hurry, route: :gran_poder), edged = [0; 4], tilted = 0, frames = 0
+  while frames < 30 or edged.has(0) or tilted == 0 {
+    frames += 1
+    replay.drive_until(autopilot, race => Line.all.any(line => is_bunched(race, line)))
     for line in Line.all.filter(line => is_bunched(replay.race, line)) {
       edged[Int(line)] += expect_rim(replay, line)
       if replay.race.cabin(line).swing.tilt.abs() > 10 * degree { tilted += 1 }
     }
   }
-
-  expect edged.all(it => it > 0) and tilted > 0
 }

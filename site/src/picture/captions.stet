@@ -31,7 +31,7 @@ fn draw_name(chalk: Chalk, cabin: Cabin) {
 
 fn draw_noise(chalk: Chalk, cabin: Cabin) {
   left = F64(cabin.stall) / F64(stall_ticks)
-  size = (if cabin.line == :red { 1.2 } else { 0.7 }) * (1.0 - 0.6 * left.powi(6))
+  size = (if cabin.line == :red { 1.2 } else { 0.7 }) * (1.0 - 0.6 * left.powi(12))
   chalk.at(-40.0, -36.0, turn: -0.2, size: size, strength: min(4.0 * left, 1.0), () => {
     chalk.stroke(burst, color_of(cabin.line), width: 3.0)
     lettering.write(

@@ -8,23 +8,34 @@ import ../rules/race { Race }
 import ../rules/routes { Route }
 import ./chalk { Color, Point }
 
-pub data Replay { tab: BrowserTab, race: Race, pace: Pace, width: Int = 1000, height: Int = 860 }
+pub data Replay {
+  tab: BrowserTab,
+  race: Race,
+  held: Controls = Controls {},
+  width: Int = 1000,
+  height: Int = 860,
+}
 
 // Starts a route and holds a pace. The first route has every kind of obstacle.
 pub fn Replay.new(pace: Pace, route: Route = :commute) -> Replay {
   tab = open_game()
   board(tab, position: Int(route) + 1)
-  if pace != :cruise {
-    tab.key_down(if pace == :hurry { "up" } else { "down" })
-  }
-
-  Replay { tab, race: Race(route.course(0)), pace }
+  var replay = Replay { tab, race: Race(route.course(0)) }
+  replay.hold(Controls { pace })
+  replay
 }
 
-// The newer key wins, so there's no need to let go of the other.
-pub fn Replay.linger(edit self) {
-  @tab.key_down("down")
-  @pace = :linger
+fn keys_for(controls: Controls) -> List<Text> {
+  var keys = List<Text>()
+  if controls.pace != :cruise { keys.push(if controls.pace == :hurry { "up" } else { "down" }) }
+  if controls.lean != :upright { keys.push(if controls.lean == :back { "left" } else { "right" }) }
+  keys
+}
+
+pub fn Replay.hold(edit self, controls: Controls) {
+  for key in keys_for(@held) { @tab.key_up(key) }
+  for key in keys_for(controls) { @tab.key_down(key) }
+  @held = controls
 }
 
 // The picture follows in the next frame.
@@ -36,14 +47,31 @@ pub fn Replay.resize(edit self, width: Int, height: Int, pixel_ratio: F64 = 1.0)
 
 // Goes on to the next frame that suits a test, so that tests needn't know how the rivals drive.
 pub fn Replay.play_until(edit self, suits: fn(Race) -> Bool) {
-  start = @race.tick
+  held = copy @held
+  @drive_until(_ => held, suits)
+}
+
+// Keeps the player among the rivals, by driving as the demonstration does.
+pub fn autopilot(race: Race) -> Controls { pilot.drive(race, race.cabin(:red)) }
+
+// The same as play_until, with the controls chosen afresh in each frame.
+pub fn Replay.drive_until(edit self, driver: fn(Race) -> Controls, suits: fn(Race) -> Bool) {
+  var frames_owed = 0
   loop {
-    for _ in 0..12 { _ = @race.step(pilot.field(@race, Controls { pace: @pace })) }
+    controls = driver(@race)
+    if controls != @held {
+      wait(200ms * frames_owed)
+      frames_owed = 0
+      @hold(controls)
+    }
+
+    for _ in 0..12 { _ = @race.step(pilot.field(@race, controls)) }
+    frames_owed += 1
     if @race.arrival_tick(:red) is not none { panic("no frame of the race suits this test") }
     if suits(@race) { break }
   }
 
-  wait(200ms * ((@race.tick - start) / 12))
+  wait(200ms * frames_owed)
   tenths = @race.tick / 6
   expect text_of(@tab, ".clock") == "{tenths / 600}:{(tenths / 10 % 60).zero_pad(2)}.{tenths % 10}"
   expect load(@tab) == @race.cabin(:red).load()

@@ -13,7 +13,7 @@ pub const roof_drop = 58 * px
 pub const floor_drop = 120 * px
 
 // A bump stops a cabin for this many ticks, and then it scrapes past at this speed.
-pub const stall_ticks = 60
+pub const stall_ticks = 120
 const scraping_speed = 125
 
 const acceleration = 7

@@ -46,11 +46,13 @@ test "a cabin reaches the pace that it's asked for" (pace: Pace) {
   expect cabin.speed == pace.speed
 }
 
-test "after a bump a cabin waits, and then scrapes on with its heap" {
+test "after a bump a cabin waits two seconds, and then scrapes on with its heap" {
   var cabin = loaded(:red, 0, 30)
   cabin.bump()
-  for _ in 0..stall_ticks { cabin.travel(:hurry, true) }
+  for _ in 0..120 { cabin.travel(:hurry, true) }
   expect cabin.x == 0
+  cabin.travel(:hurry, true)
+  expect cabin.x > 0
   for _ in 0..120 { cabin.travel(:hurry, true) }
   expect cabin.speed == scraping_speed and cabin.load() == 30
 }

@@ -70,15 +70,15 @@ fn results_on(route: Route) -> List<(Line, Int, Int, Int)> {
 test "the same controls give the same loads, bumps, times and places as ever" {
   set_time_limit(120s)
   expect results_on(:commute) == [
-    (:green, 2724, 2, 105_497), (:yellow, 2818, 0, 78_217), (:blue, 2835, 0, 118_970),
-    (:red, 5065, 3, 22_392),
+    (:yellow, 2789, 0, 85_547), (:green, 2866, 2, 112_266), (:blue, 2895, 0, 115_522),
+    (:red, 5198, 3, 30_593),
   ]
   expect results_on(:match_day) == [
-    (:green, 3886, 1, 146_199), (:yellow, 4039, 0, 123_473), (:blue, 4318, 1, 173_944),
-    (:red, 7596, 4, 41_402),
+    (:green, 4070, 1, 137_842), (:yellow, 4124, 0, 125_505), (:blue, 4345, 1, 179_132),
+    (:red, 7707, 4, 39_471),
   ]
   expect results_on(:gran_poder) == [
-    (:green, 5400, 2, 212_185), (:yellow, 5784, 0, 199_124), (:blue, 6029, 2, 266_520),
-    (:red, 9663, 6, 67_192),
+    (:green, 5555, 2, 213_810), (:yellow, 5865, 0, 207_511), (:blue, 6096, 2, 264_644),
+    (:red, 9923, 6, 72_722),
   ]
 }
