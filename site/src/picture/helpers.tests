@@ -27,8 +27,14 @@ pub fn Replay.new(pace: Pace, route: Route = :commute) -> Replay {
 
 fn keys_for(controls: Controls) -> List<Text> {
   var keys = List<Text>()
-  if controls.pace != :cruise { keys.push(if controls.pace == :hurry { "up" } else { "down" }) }
-  if controls.lean != :upright { keys.push(if controls.lean == :back { "left" } else { "right" }) }
+  if controls.pace != :cruise {
+    keys.push(if controls.pace == :hurry { "up" } else { "down" })
+  }
+
+  if controls.lean != :upright {
+    keys.push(if controls.lean == :back { "left" } else { "right" })
+  }
+
   keys
 }
 

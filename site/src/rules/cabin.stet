@@ -16,6 +16,9 @@ pub const floor_drop = 120 * px
 pub const stall_ticks = 120
 const scraping_speed = 125
 
+// The fastest that a delayed cabin can go.
+const delayed_speed = Pace.cruise.speed / 2
+
 const acceleration = 7
 const braking = 18
 
@@ -93,7 +96,7 @@ pub fn Cabin.rock(edit self, lean: Lean) -> Bool {
 }
 
 // Moves along the cable for one tick.
-pub fn Cabin.travel(edit self, pace: Pace, is_scraping: Bool) {
+pub fn Cabin.travel(edit self, pace: Pace, is_scraping: Bool, is_delayed: Bool = false) {
   // Nothing holds a cabin for good: either its stall runs down, or it gains ground.
   claim if old @stall > 0 { @stall == old @stall - 1 and @x == old @x } else { @x > old @x }
   claim identical(self, Cabin { ..old self, x: @x, speed: @speed, stall: @stall })
@@ -103,7 +106,9 @@ pub fn Cabin.travel(edit self, pace: Pace, is_scraping: Bool) {
     return
   }
 
-  wanted = if is_scraping { min(pace.speed, scraping_speed) } else { pace.speed }
+  var wanted = pace.speed
+  if is_scraping { wanted = min(wanted, scraping_speed) }
+  if is_delayed { wanted = min(wanted, delayed_speed) }
   @speed = wanted.clamp(@speed - braking, @speed + acceleration)
   @x += @speed
 }

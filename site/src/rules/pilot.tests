@@ -70,15 +70,15 @@ fn results_on(route: Route) -> List<(Line, Int, Int, Int)> {
 test "the same controls give the same loads, bumps, times and places as ever" {
   set_time_limit(120s)
   expect results_on(:commute) == [
-    (:yellow, 2789, 0, 85_547), (:green, 2866, 2, 112_266), (:blue, 2895, 0, 115_522),
+    (:yellow, 2770, 0, 85_893), (:blue, 2973, 0, 127_571), (:green, 3013, 2, 117_909),
     (:red, 5198, 3, 30_593),
   ]
   expect results_on(:match_day) == [
-    (:green, 4070, 1, 137_842), (:yellow, 4124, 0, 125_505), (:blue, 4345, 1, 179_132),
+    (:yellow, 3996, 0, 124_303), (:green, 4076, 1, 149_171), (:blue, 4311, 1, 179_732),
     (:red, 7707, 4, 39_471),
   ]
   expect results_on(:gran_poder) == [
-    (:green, 5555, 2, 213_810), (:yellow, 5865, 0, 207_511), (:blue, 6096, 2, 264_644),
+    (:green, 5656, 2, 227_664), (:yellow, 5755, 0, 195_127), (:blue, 6164, 2, 261_384),
     (:red, 9923, 6, 72_722),
   ]
 }

@@ -3,6 +3,7 @@ import ./cabin {
   Cabin, Controls, Pace, capacity, carried, half_width, roof_drop, sag_per_stone, stall_ticks,
 }
 import ./course { Course }
+import ./delay { Delay, Hit, Ledger }
 import ./hail { Stone, falling_speed, ground_depth, spilled_from }
 import ./leg { Leg }
 import ./lines { Line, cables_are_gentle, px }
@@ -20,6 +21,7 @@ pub type Event =
   | cleared(Line, Kind)
   | showered(from: Line, onto: Line)
   | sprinkled(from: Line, onto: Kind)
+  | delayed(giver: Line, victim: Line)
   | arrived(Line)
 
 // Where a tick leaves a stone. `at` is a position in the list of cabins.
@@ -33,6 +35,7 @@ pub type Race {
   pub readonly stones: List<Stone> = [],
   pub readonly tick: Int = 0,
   pub readonly arrivals: List<Arrival> = [],
+  pub readonly ledger: Ledger = Ledger(),
   collisions: List<(Line, Obstacle)> = [],
   deliveries: Map<Line, Int> = Map(),
   // The load that each cabin is sure of, for the beats that it has spent loading in this storm.
@@ -132,6 +135,7 @@ pub fn Race.step(edit self, controls: [Controls]) -> List<Event> {
   }
 
   @count_deliveries(events)
+  @judge_delays(edit events)
   events
 }
 
@@ -170,10 +174,11 @@ fn Race.drive(edit self, at: Int, controls: Controls, edit events: List<Event>) 
   claim every other in 0..@cabins.size { other == at or is_left_alone(old self, self, other) }
 
   line = @cabins[at].line
+  is_delayed = @ledger.slowing(line, @tick) is not none
   if @arrival_tick(line) is not none {
     // The winner rolls furthest along the platform, to leave room for the rest.
     stop = @course.finish() + (520 - 100 * @place(line)) * px
-    roll_in(edit @cabins[at], stop)
+    roll_in(edit @cabins[at], stop, is_delayed)
     return
   }
 
@@ -185,7 +190,7 @@ fn Race.drive(edit self, at: Int, controls: Controls, edit events: List<Event>) 
   }
 
   from = @cabins[at].x
-  @cabins[at].travel(controls.pace, blocker is not none)
+  @cabins[at].travel(controls.pace, blocker is not none, is_delayed: is_delayed)
   to = @cabins[at].x
   if to >= @course.finish() {
     @arrivals.push(Arrival { line, tick: @tick })
@@ -202,11 +207,12 @@ fn Race.judge_finish(edit self, already_placed: Int) {
   @arrivals.append(newcomers)
 }
 
-fn roll_in(edit cabin: Cabin, stop: Int) {
+fn roll_in(edit cabin: Cabin, stop: Int, is_delayed: Bool) {
   if cabin.x >= stop {
     cabin.park()
   } else {
-    cabin.travel(if stop - cabin.x > 40 * px { :cruise } else { :linger }, false)
+    pace = if stop - cabin.x > 40 * px { Pace.cruise } else { Pace.linger }
+    cabin.travel(pace, false, is_delayed: is_delayed)
   }
 }
 
@@ -344,4 +350,17 @@ fn Race.count_deliveries(edit self, events: [Event]) {
       @deliveries.get_or_insert(from, 0) += 1
     }
   }
+}
+
+// All of a tick's stones are counted first, so the order in which they landed doesn't matter.
+fn Race.judge_delays(edit self, edit events: List<Event>) {
+  landed = events.filter_map(event => hit_in(event, @tick))
+  racing = Line.all.filter(line => @arrival_tick(line) is none)
+  @ledger.count(landed, @tick, racing, racing.filter(line => @cabin(line).speed > 0))
+  for delay in @ledger.judge(@tick) { events.push(:delayed(delay.giver, delay.victim)) }
+}
+
+fn hit_in(event: Event, tick: Int) -> Hit? {
+  :showered(from, onto) = event else return none
+  Hit { from, onto, tick }
 }

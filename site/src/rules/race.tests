@@ -253,3 +253,14 @@ test "a cabin that rocks under an open sky gets only the hail that falls" {
 
   expect race.hailed == fallen
 }
+
+// A race with these cabins, and no hail in the air.
+pub fn staged(take course: Course, take cabins: List<Cabin>) -> Race {
+  hailed = cabins.sum(cabin => cabin.load())
+  Race { course, cabins, hailed }
+}
+
+pub fn add_stone(edit race: Race, stone: Stone) {
+  race.stones.push(stone)
+  race.hailed += 1
+}
