@@ -1,3 +1,4 @@
+import ./lines { Line }
 import ./obstacle { Kind }
 
 fn stay_quiet(edit announcer: Announcer, ticks: Int) {
@@ -40,4 +41,56 @@ test "your spill on a tank, the band or the pitch is announced, and a rival's is
   stay_quiet(edit announcer, 240)
   expect not announcer.listen([:sprinkled(:blue, kind)], false)
   expect announcer.listen([:sprinkled(:red, kind)], false) and announcer.words == words
+}
+
+fn Announcer.is_saying(self, topic: Topic) -> Bool { script.wordings(topic).has(@words) }
+
+test "a delay that you cause or suffer is announced at once, in three ways, naming the rival" {
+  (rival, name) =
+    each((Line.yellow, "Doña Remedios"), (Line.green, "Don Fausto"), (Line.blue, "La Cebra"))
+  var announcer = Announcer(0), said = Set<Text>()
+  for (giver, victim) in [(Line.red, rival), (rival, Line.red)] {
+    for _ in 0..3 {
+      expect announcer.listen([:showered(giver, victim), :delayed(giver, victim)], false)
+      expect announcer.words.contains("minor adjustment") and announcer.words.contains(name)
+      expect announcer.is_saying(
+        if giver == :red { :caused_delay(rival) } else { :suffered_delay(rival) }
+      )
+      said.add(announcer.words)
+    }
+  }
+
+  expect said.size == 6
+}
+
+test "a delay between two rivals isn't announced" {
+  var announcer = Announcer(0)
+  stay_quiet(edit announcer, 240)
+  expect not announcer.listen([:delayed(:blue, :green)], false)
+}
+
+test "a delay interrupts a rival's bump, but waits until your own has been read" {
+  var announcer = Announcer(0)
+  stay_quiet(edit announcer, 240)
+  expect announcer.listen([:bumped(:blue, :band)], false)
+  expect announcer.listen([:delayed(:green, :red)], false)
+
+  expect announcer.listen([:delayed(:red, :blue), :bumped(:red, :tank)], false)
+  stay_quiet(edit announcer, 238)
+  expect not announcer.listen([:delayed(:red, :yellow)], false)
+  expect announcer.is_saying(:bumped(:tank))
+  for line in [Line.blue, :yellow] {
+    expect announcer.listen([], false) and announcer.is_saying(:caused_delay(line))
+    stay_quiet(edit announcer, 239)
+  }
+
+  stay_quiet(edit announcer, 200)
+}
+
+test "of two delays in one tick, the second is announced next" {
+  var announcer = Announcer(0)
+  expect announcer.listen([:delayed(:green, :red), :delayed(:red, :blue)], false)
+  expect announcer.is_saying(:suffered_delay(:green))
+  stay_quiet(edit announcer, 239)
+  expect announcer.listen([], false) and announcer.is_saying(:caused_delay(:blue))
 }

@@ -9,6 +9,8 @@ pub type Topic =
   | rival_bumped(Line, Kind)
   | gave(Line)
   | received(Line)
+  | caused_delay(Line)
+  | suffered_delay(Line)
   | sprinkled(Kind)
 
 pub const welcome = "Welcome aboard. Some light weather is expected. Service is operating normally."
@@ -40,6 +42,16 @@ pub fn wordings(topic: Topic) -> List<Text> {
     :received(line) => [
       "We thank {line.driver} for a generous donation of ice.",
       "Following a transfer from {line.driver}, we offer a closer view of the city.",
+    ]
+    :caused_delay(line) => [
+      "A minor adjustment has been made to {line.driver}'s timetable.",
+      "{line.driver} is being held for a minor adjustment. We can't think why.",
+      "After a minor adjustment, {line.driver} has more time to enjoy the view.",
+    ]
+    :suffered_delay(line) => [
+      "{line.driver} has kindly made a minor adjustment to our speed.",
+      "A minor adjustment to our arrival time is sponsored by {line.driver}.",
+      "We are not late. We have had a minor adjustment from {line.driver}.",
     ]
     :sprinkled(:football) => [
       "The pitch has been refreshed, at no cost to either side.",
