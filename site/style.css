@@ -138,6 +138,10 @@ dialog .row button {
   dialog.arrivals table :is(th, td) { padding: 0.25rem 0.3rem; white-space: normal; }
 }
 
+@media (max-width: 370px) {
+  dialog.arrivals table :is(th, td) { padding-inline: 0.15rem; font-size: 0.78rem; }
+}
+
 .farewell {
   color: inherit;
   font-size: 1.15rem;

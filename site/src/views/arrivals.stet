@@ -9,7 +9,16 @@ import ../rules/script
 import ../rules/wording
 import ./chalked { Chalked }
 
-pub data Row { line: Line, place: Text, driver: Text, time: Text, bumps: Int, delivered: Int }
+pub data Row {
+  line: Line,
+  place: Text,
+  driver: Text,
+  time: Text,
+  bumps: Int,
+  delivered: Int,
+  delays: Int,
+}
+
 pub Row is fields.Fields
 
 fn row_for(line: Line) -> Row {
@@ -20,6 +29,7 @@ fn row_for(line: Line) -> Row {
     time: game.race.arrival_tick(line).map(wording.clock) else "en route",
     bumps: game.race.cabin(line).bumps,
     delivered: game.race.delivered_by(line),
+    delays: game.race.ledger.caused_by(line),
   }
 }
 
@@ -58,6 +68,7 @@ view Board() {
     data_table.column("time", "Time", sortable: false, numeric: true),
     data_table.column("bumps", "Bumps", sortable: false, numeric: true),
     data_table.column("delivered", "Hail on rivals", sortable: false, numeric: true),
+    data_table.column("delays", "Delays caused", sortable: false, numeric: true),
   ]
   live rows = game.race.standings().map(line => row_for(line))
   live table = data_table.table(@rows, row => row.line.name, @columns)

@@ -18,10 +18,11 @@ fn hurry_to_central(tab: BrowserTab) {
 // The same race, played by the rules alone, with each figure counted from the events.
 fn expected_rows() -> List<List<Text>> {
   var race = Race(Route.commute.course(0)), rows = List<List<Text>>()
-  var bumps = [0; 4], delivered = [0; 4]
+  var bumps = [0; 4], delivered = [0; 4], delays = [0; 4]
   while not race.is_over() {
     for event in race.step(pilot.field(race, Controls { pace: :hurry })) {
       if event is :bumped(line, _) { bumps[Int(line)] += 1 }
+      if event is :delayed(giver, _) { delays[Int(giver)] += 1 }
       if event is :showered(line, _) and race.arrival_tick(line) is none {
         delivered[Int(line)] += 1
       }
@@ -31,7 +32,8 @@ fn expected_rows() -> List<List<Text>> {
   for i, place in ["1st", "2nd", "3rd", "4th"] {
     (line, tenths) = (race.arrivals[i].line, race.arrivals[i].tick / 6)
     time = "0:{tenths / 10}.{tenths % 10}"
-    rows.push(["{place} {line.driver}", time, "{bumps[Int(line)]}", "{delivered[Int(line)]}"])
+    at = Int(line)
+    rows.push(["{place} {line.driver}", time, "{bumps[at]}", "{delivered[at]}", "{delays[at]}"])
   }
 
   rows
@@ -45,7 +47,7 @@ test "someone who only hurries comes last, and their time is kept" {
   // The figures stay as they are while the cabin clears its roof in the station.
   wait(5s)
   rows = expected_rows()
-  expect rows[3][0] == "4th You" and rows[3][3] == "0"
+  expect rows[3][0] == "4th You" and rows[3][3] == "0" and rows.any(row => row[4] != "0")
   expect text_of(tab, "tbody td, tbody th") == rows.map(row => row.join("|")).join("|")
   expect text_of(tab, "h2") == "4th into Central"
   expect text_of(tab, ".verdict b") == "That's the time to beat."
@@ -89,3 +91,19 @@ test "a first run sets the time to beat, and a faster one is praised" {
 }
 
 fn own_time(tab: BrowserTab) -> Text { text_of(tab, "tr:has(.line-red) > :nth-child(2)") }
+
+test "on a phone either way up, the results show every column without sideways scrolling" {
+  set_time_limit(120s)
+  tab = open_game()
+  hurry_to_central(tab)
+  for (width, height) in [(390, 800), (640, 360), (320, 568)] {
+    tab.resize(width, height)
+    expect text_of(tab, "thead th") == "Driver|Time|Bumps|Hail on rivals|Delays caused"
+    expect not tab.overflows_horizontally(css("dialog, dialog :has(table)"))
+    panel = tab.bounding_box(css("dialog"))
+    expect panel.x >= 0.0 and panel.x + panel.width <= F64(width)
+    for cell in tab.bounding_boxes(css("th, td")) {
+      expect cell.x > panel.x and cell.x + cell.width < panel.x + panel.width
+    }
+  }
+}

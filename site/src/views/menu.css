@@ -39,8 +39,14 @@ header p {
   display: flex;
   flex-wrap: wrap;
   gap: 0.4rem 1.5rem;
-  margin: 0 0 1.1rem;
+  margin: 0;
   padding: 0;
+}
+
+.rule {
+  margin: 0.6rem 0 1.1rem;
+  text-align: center;
+  text-wrap: balance;
 }
 
 .lessons li {
@@ -93,4 +99,23 @@ nav small { color: var(--yellow); font-size: 0.95em; }
   header { padding-bottom: 1rem; }
   nav button { padding: 0.6rem; }
   nav strong { font-size: 0.8rem; }
+}
+
+/* On a phone held sideways, the lessons share one row, and so do the routes. */
+@media (max-height: 480px) and (orientation: landscape) {
+  .menu { font-size: 0.82rem; }
+  header { padding: 0.9rem 1rem 1.2rem; }
+  header p { margin-top: 0.2rem; }
+
+  .departures {
+    padding: 0.6rem 1rem 1rem;
+    background: linear-gradient(transparent, var(--wiped) 0.6rem 50%, transparent);
+  }
+
+  .lessons { column-gap: 0.7rem; }
+  .lessons li { flex-basis: 0; gap: 0.4rem; }
+  kbd { flex-basis: 2.4rem; font-size: 0.85rem; white-space: nowrap; }
+  .rule { margin-block: 0.4rem 0.6rem; }
+  nav { grid-template-columns: repeat(4, minmax(0, 1fr)); gap: 0.5rem; }
+  nav button { gap: 0.1rem; padding: 0.4rem; }
 }

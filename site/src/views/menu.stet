@@ -23,6 +23,10 @@ pub view Menu() {
           <kbd>"↑"</kbd><span><b>"Hurry"</b>" the rest of the way. Yours is the red cabin."</span>
         </li>
       </ul>
+      <p class="rule">
+        <b>"Delay"</b>
+        " a rival: lean toward the ring, and land eight stones on its roof within a second."
+      </p>
       <nav aria-label="Routes">
         for route in Route.all { <Departure route={route}/> }
       </nav>
