@@ -1,5 +1,5 @@
 import ./cabin { Controls, half_width, Pace }
-import ./helpers { loaded, rocking }
+import ./helpers { loaded, passing, rocking }
 import ./leg { HighKind, Layout, LowKind, Severity }
 import ./lines { Line, px }
 import ./race { Race }
@@ -137,15 +137,6 @@ test "a player who's up to a quarter of a second late never hits what stands by 
       expect not last.blocks(race.cabin(:red))
     }
   }
-}
-
-// A cabin that's passing `x` at a steady pace.
-fn passing(line: Line, x: Int, load: Int, pace: Pace) -> Cabin {
-  var run_up = Cabin(line, 0)
-  while run_up.speed < pace.speed { run_up.travel(pace, false) }
-  var cabin = loaded(line, x - run_up.x, load)
-  while cabin.x < x { cabin.travel(pace, false) }
-  cabin
 }
 
 // Follows the gauge under a clear sky until the next obstacle is behind, and mustn't touch it.

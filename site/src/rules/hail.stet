@@ -14,6 +14,10 @@ pub const ground_depth = 540 * px
 // a roof can rise in one tick, so none slips through.
 const catching_reach = 16 * px
 
+// A spill leaves its roof with up to this much more drift and fall than the least.
+const drift_spread = 260
+const fall_spread = 80
+
 pub data Stone {
   x: Int,
   depth: Int,
@@ -41,11 +45,21 @@ pub fn spilled_from(cabin: Cabin, tick: Int) -> Stone {
   claim result.source == :roof(cabin.line) and result.last_over is none
 
   side = if cabin.swing.tilt > 0 { 1 } else { -1 }
+  drift = scatter(tick, Int(cabin.line), drift_spread)
+  off_the_edge(cabin, side, drift, scatter(tick, 7, fall_spread))
+}
+
+// `side` is 1 for the front of the roof, and -1 for the back.
+pub fn average_spill(cabin: Cabin, side: Int) -> Stone {
+  off_the_edge(cabin, side, drift_spread / 2, fall_spread / 2)
+}
+
+fn off_the_edge(cabin: Cabin, side: Int, drift: Int, fall: Int) -> Stone {
   Stone {
     x: cabin.x + side * half_width,
     depth: cabin.roof_depth() + catching_reach,
-    drift: cabin.speed + side * (40 + scatter(tick, Int(cabin.line), 260)),
-    fall: scatter(tick, 7, 80),
+    drift: cabin.speed + side * (40 + drift),
+    fall,
     source: :roof(cabin.line),
   }
 }

@@ -9,6 +9,15 @@ pub fn loaded(line: Line, x: Int, load: Int) -> Cabin {
   cabin
 }
 
+// A cabin that's passing `x` at a steady pace.
+pub fn passing(line: Line, x: Int, load: Int, pace: Pace) -> Cabin {
+  var run_up = Cabin(line, 0)
+  while run_up.speed < pace.speed { run_up.travel(pace, false) }
+  var cabin = loaded(line, x - run_up.x, load)
+  while cabin.x < x { cabin.travel(pace, false) }
+  cabin
+}
+
 pub fn rocking(tick: Int) -> Lean {
   if tick / 20 % 2 == 0 { :back } else { :forward }
 }

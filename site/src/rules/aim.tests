@@ -1,0 +1,135 @@
+import ./announcer { Announcer }
+import ./cabin { Controls, Pace }
+import ./course { Course }
+import ./helpers { loaded, passing }
+import ./lines { px }
+import ./race { Event, add_stone, staged }
+
+// Here the cables are in the same order as at the station, and the sky is open for a long way.
+const start = -8800 * px
+
+const at_yellow = Aim { target: :yellow, side: 1 }
+
+fn cruising(line: Line, ahead: Int, load: Int) -> Cabin {
+  passing(line, start + ahead * px, load, :cruise)
+}
+
+// Any line that isn't among `cabins` is far behind.
+fn among(cabins: [Cabin], course: Course = Course()) -> Race {
+  staged(
+    course,
+    Line.all.map(line => cabins.first_where(it => it.line == line) else Cabin(line, -50_000 * px)),
+  )
+}
+
+fn chase(load: Int, rival_load: Int, ahead: Int = 80) -> Race {
+  among([cruising(:red, 0, load), cruising(:yellow, ahead, rival_load)])
+}
+
+test "red holds forward over the ringed cabin, which is delayed within a second" {
+  var race = chase(50, 60), announcer = Announcer(0), tallies = Set<Int>()
+  expect (race.cabin(:yellow).roof_depth() - race.cabin(:red).roof_depth()) / px == 50
+  expect aims(race) == [at_yellow]
+  while race.ledger.delays.is_empty() {
+    tallies.add(race.ledger.tally(:red, :yellow))
+    events = race.step([Controls { lean: :forward }, Controls {}, Controls {}, Controls {}])
+    _ = announcer.listen(events, false)
+    expect race.tick <= 60
+  }
+
+  expect tallies.size > 4 and aims(race) == [] and announcer.words.contains("Doña Remedios")
+  expect race.ledger.slowing(:yellow, race.tick + 1)?.giver == :red
+  expect Line.all.map(line => race.ledger.caused_by(line)) == [1, 0, 0, 0]
+}
+
+// There's no ring on a roof that's full, higher or out of reach, or with fewer than eight to tip.
+expect aims(chase(90, 99)) == [at_yellow] and aims(chase(90, 100)) == []
+expect aims(chase(50, 30)) == [] and aims(chase(50, 59, ahead: 120)) == []
+expect aims(chase(8, 17)) == [at_yellow] and aims(chase(7, 17)) == []
+
+test "each lean has its own ring" {
+  race = among([cruising(:red, 0, 50), cruising(:yellow, 80, 59), cruising(:blue, -80, 55)])
+  expect aims(race) == [at_yellow, Aim { target: :blue, side: -1 }]
+}
+
+test "the ring goes to the higher of two roofs, unless that's full" {
+  for (yellow, green, target) in [(75, 99, Line.yellow), (99, 70, :green), (100, 99, :green)] {
+    race =
+      among([cruising(:red, 0, 65), cruising(:yellow, 80, yellow), cruising(:green, 80, green)])
+    expect aims(race) == [Aim { target, side: 1 }]
+  }
+}
+
+test "a standing cabin has no ring, and shelters the one below it" {
+  var yellow = loaded(:yellow, start + 110 * px, 59)
+  (red, green) = (cruising(:red, 0, 50), cruising(:green, 80, 70))
+  expect aims(among([red, green])) == [Aim { target: :green, side: 1 }]
+  expect aims(among([red, green, yellow])) == [at_yellow]
+  yellow.bump()
+  expect aims(among([red, green, yellow])) == []
+}
+
+test "there's no ring if either cabin would have arrived before the stone lands" {
+  for (red, yellow, is_ringed) in [(350, 430, true), (380, 460, false), (460, 380, false)] {
+    race = among([passing(:red, red * px, 50, :cruise), passing(:yellow, yellow * px, 56, :cruise)])
+    expect aims(race).size == (if is_ringed { 1 } else { 0 })
+  }
+}
+
+test "the ring comes back for the first stone that would land after the respite" {
+  var race = chase(50, 51)
+  yellow = copy race.cabin(:yellow)
+  for i in 0..8 {
+    add_stone(edit race, Stone {
+      x: yellow.x,
+      depth: yellow.roof_depth() + 250 * i,
+      source: :roof(:blue),
+    })
+  }
+
+  // Lingering keeps them together. The stone takes 16 ticks to fall, and the respite ends at 301.
+  while race.tick < 320 {
+    _ = race.step([Controls { pace: :linger }; 4])
+    expect aims(race) == (if race.tick + 16 > 301 { [at_yellow] } else { [] })
+  }
+}
+
+// Whether a real race lands an average stone on yellow, if it's `nudge` from where red would tip
+// it.
+fn really_lands(take race: Race, side: Int, paces: [Pace], nudge: Int) -> Bool {
+  red = copy race.cabin(:red)
+  stone = Stone {
+    x: red.x + red.speed + side * 39 * px + nudge,
+    depth: red.roof_depth() + 16 * px,
+    drift: red.speed + side * 170,
+    fall: 40,
+    source: :roof(:red),
+  }
+
+  add_stone(edit race, stone)
+  controls = [Controls { pace: paces[0] }, Controls { pace: paces[1] }, Controls {}, Controls {}]
+  while not race.stones.is_empty() { _ = race.step(controls) }
+  race.ledger.tally(:red, :yellow) == 1
+}
+
+type Load = Int where 0 <= it <= 100
+
+// A real cable rises or falls a little, so this leaves out stones that graze the edge of the roof.
+test "at any speeds, the ring agrees with what a real race does with an average stone" (
+  pace: Pace,
+  rival_pace: Pace,
+  rival_load: Load,
+) {
+  set_time_limit(5m)
+  for ahead in -300..=300 by 30 {
+    race = among([
+      passing(:red, start, 8, pace),
+      passing(:yellow, start + ahead * px, rival_load, rival_pace),
+    ])
+
+    for side in [1, -1] {
+      outcomes = [-8 * px, 8 * px].map(nudge => really_lands(race, side, [pace, rival_pace], nudge))
+      expect outcomes.has(aims(race).has(Aim { target: :yellow, side }))
+    }
+  }
+}
