@@ -18,9 +18,12 @@ pub fn stone_color(source: Source) -> Color {
   }
 }
 
-// The player's cabin is in front of the others, and no cabin hides a heap.
+// The player's cabin is in front of the others.
 pub fn draw(chalk: Chalk, cabins: [Cabin], lag: F64) {
   for cabin in reverse cabins { draw_cabin(chalk, cabin, lag) }
+}
+
+pub fn draw_heaps(chalk: Chalk, cabins: [Cabin], lag: F64) {
   for cabin in reverse cabins { draw_heap(chalk, cabin, lag) }
 }
 

@@ -36,7 +36,7 @@ fn dots_on(replay: Replay, roof: Point, color: Color) -> Int {
 }
 
 // Each stone sinks the grip by 2.5 pixels. The roof is 58 below that, and the floor 120.
-fn below_grip(race: Race, line: Line, drop: Int) -> Point {
+pub fn below_grip(race: Race, line: Line, drop: Int) -> Point {
   cabin = race.cabin(line)
   on_screen(race, cabin.x, line.rest_depth(cabin.x) + 250 * cabin.heap.size + drop * px)
 }
@@ -188,4 +188,24 @@ test "whenever cabins bunch, each heap is edged in its cabin's color, however it
       if replay.race.cabin(line).swing.tilt.abs() > 10 * degree { tilted += 1 }
     }
   }
+}
+
+// Every stone of every heap in view can be seen, unless another heap is in front. This returns how
+// many there are.
+pub fn expect_no_heap_hidden(replay: Replay) -> Int {
+  var in_front = List<Point>(), seen = 0
+  for cabin in replay.race.cabins {
+    dots = heap.dots(cabin)
+      .map(((seat, source)) => (above_seat(replay.race, cabin.line, seat, 0.0), source))
+    for (dot, source) in dots {
+      is_covered = in_front.any(it => (it.x - dot.x).hypot(it.y - dot.y) < 12.0)
+      if is_covered or not (5.0 < dot.x < 995.0) { continue }
+      expect replay.shows(dot.x, dot.y, stone_color(source))
+      seen += 1
+    }
+
+    in_front.append(dots.map(it => it.0))
+  }
+
+  seen
 }

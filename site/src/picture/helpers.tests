@@ -2,6 +2,7 @@
 // it should show. None of this uses the picture's own geometry.
 import test_tabs { BrowserTab, TestColor, css, wait }
 import ../helpers { board, load, open_game, text_of }
+import ../rules/aim
 import ../rules/cabin { Controls, Pace }
 import ../rules/pilot
 import ../rules/race { Race }
@@ -59,6 +60,13 @@ pub fn Replay.play_until(edit self, suits: fn(Race) -> Bool) {
 
 // Keeps the player among the rivals, by driving as the demonstration does.
 pub fn autopilot(race: Race) -> Controls { pilot.drive(race, race.cabin(:red)) }
+
+// Drives as the demonstration does, but leans toward any ring.
+pub fn marksman(race: Race) -> Controls {
+  controls = autopilot(race)
+  side = aim.aims(race).first()?.side else return controls
+  Controls { ..controls, lean: if side > 0 { :forward } else { :back } }
+}
 
 // The same as play_until, with the controls chosen afresh in each frame.
 pub fn Replay.drive_until(edit self, driver: fn(Race) -> Controls, suits: fn(Race) -> Bool) {

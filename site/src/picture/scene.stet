@@ -2,6 +2,7 @@
 import browser
 import ../rules/lines { ticks_per_second }
 import ../rules/race { Race }
+import ./aiming
 import ./cabins
 import ./cables
 import ./camera { Camera, grip_of }
@@ -32,6 +33,10 @@ pub fn Scene.draw(self, race: Race, terminus: Str, lag: F64) {
     for cabin in reverse race.cabins { cables.draw_cable(@chalk, camera, cabin, lag) }
     weather.draw_hail(@chalk, camera, race.stones, lag)
     cabins.draw(@chalk, race.cabins, lag)
+    aiming.draw(@chalk, camera, race, lag)
+
+    // No cabin hides a heap, and nor does any mark beside one.
+    cabins.draw_heaps(@chalk, race.cabins, lag)
     for leg in race.course.legs { weather.draw_cloud(@chalk, camera, leg.storm) }
     captions.draw(@chalk, race, lag)
     @chalk.roughen(camera.left, camera.top, camera.width, camera.height)
