@@ -2,6 +2,7 @@
 import browser
 import ../rules/obstacle { Obstacle }
 import ../rules/race { Race }
+import ./area { Area }
 import ./camera { Camera, pixels, place, slope }
 import ./chalk { Chalk, Color }
 import ./crossings
@@ -63,4 +64,13 @@ pub fn draw_guides(chalk: Chalk, race: Race) {
       }
     })
   }
+}
+
+// Where the guides' words and arrows are, with a little room around them.
+pub fn guide_words(race: Race) -> List<Area> {
+  race.course.next_obstacles(race.cabin(:red).x).map(obstacle => {
+    top = if obstacle.kind.is_low { -44.0 } else { -4.0 }
+    words = Area { left: -126.0, top, right: -26.0, bottom: top + 38.0 }
+    words.moved_to(place(pixels(obstacle.from), pixels(obstacle.edge)))
+  })
 }
