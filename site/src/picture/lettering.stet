@@ -33,17 +33,24 @@ table strokes_of(letter: Char) -> Str {
   'X'  => "M0.4 0 L8.8 14 M8.6 0 L0.2 14"
   'Y'  => "M0 0 L4.6 7.4 M9 0 L4.6 7.4 L4.2 14"
   'Z'  => "M0.4 0.4 L8.6 0 L0.4 14 L9 13.6"
+  '0'  => "M4.8 0 C-0.6 0 -0.4 14 4.4 14 C9.4 14 9.6 0.4 3.8 0.4"
   '1'  => "M2 3 L5.4 0 L5.2 14"
   '2'  => "M0.8 3 C3 -3 13 1 5 8.6 L0.4 14 L9 13.6"
   '3'  => "M0.8 1.4 C9 -3 10.6 6 3.4 6.4 C12 6.4 9.6 17.6 0.4 12.6"
   '4'  => "M6.8 14 L6.6 0 L0 10 L9.4 9.6"
+  '5'  => "M8.4 0 L1.8 0.4 L1 6.2 C11.6 2.6 11 17.6 0.4 12.8"
+  '6'  => "M7.6 0.4 C-1 0 -1.6 14 4.6 14 C10.6 14 10.4 3.6 1 8"
+  '7'  => "M0.2 0.4 L9 0 L3.4 14"
+  '8'  => "M4.6 6.4 C-2 3 2 0 4.6 0 C8 0 10.6 3.4 4.6 6.4 C-2.6 10 1 14 4.6 14 C9 14 11.4 9.6 4.6 6.4"
+  '9'  => "M8.2 6 C-1.6 10.6 -1 0 4.6 0 C10.6 0 10 14.6 1.4 13.6"
+  '.'  => "M1.3 13.6 L1.4 14"
   '!'  => "M1.8 0 L1.4 9.4 M1.3 13.6 L1.4 14"
   '¡'  => "M1.4 14 L1.8 4.6 M1.8 0 L1.9 0.4"
   else => ""
 }
 
 table advance_of(letter: Char) -> F64 {
-  'I' or '!' or '¡' or ' ' => 6.4
+  'I' or '!' or '¡' or '.' or ' ' => 6.4
   'M' or 'W'               => 14.4
   else                     => 12.2
 }
@@ -74,4 +81,4 @@ pub fn write(chalk: Chalk, text: Str, x: F64, y: F64, height: F64, color: Color)
 }
 
 expect lay_out("Hi M").letters.map(letter => letter.x.round()) == [0.0, 12.0, 19.0, 25.0]
-expect lay_out("abcdefghijklmnopqrstuvwxyz1234").letters.all(letter => letter.strokes != "")
+expect lay_out("abcdefghijklmnopqrstuvwxyz0123456789.").letters.all(letter => letter.strokes != "")

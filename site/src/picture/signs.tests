@@ -1,0 +1,88 @@
+import test_tabs { css }
+import ../rules/cabin { Controls, Source }
+import ../rules/helpers as rule_helpers { loaded }
+import ../rules/hail { Stone }
+import ../rules/lines { px }
+import ../rules/race { add_stone, staged }
+import ../rules/routes { Route }
+import ./cabins { below_grip, expect_no_heap_hidden }
+import ./chalk { Color }
+import ./helpers { Replay, autopilot, marksman }
+
+// Whether `text` is written with its top in the middle at `at`. This looks at the point where each
+// letter's first stroke begins.
+fn is_written(replay: Replay, text: Str, at: Point, height: F64, color: Color) -> Bool {
+  (writing, size) = (lettering.lay_out(text), height / 14.0)
+  writing.letters.all(letter => {
+    start = letter.strokes[1..].split(' ').list()[..2].map(it => it.to_float() else panic("a move"))
+    x = at.x + (letter.x + start[0] - writing.width / 2.0) * size
+    replay.shows(x, at.y + (letter.y + start[1]) * size, color)
+  })
+}
+
+fn wears_sign(replay: Replay, line: Line, color: Color) -> Bool {
+  is_written(replay, "minor", below_grip(replay.race, line, 111), 16.0, color)
+    and is_written(replay, "delay", below_grip(replay.race, line, 133), 16.0, color)
+}
+
+fn shows_clock(replay: Replay, line: Line, text: Str, color: Color) -> Bool {
+  top = below_grip(replay.race, line, 117)
+  is_written(replay, text, Point { x: top.x + 70.0, y: top.y }, 25.0, color)
+}
+
+test "a rival that you delay wears a red sign until the delay is over" with test_tabs {
+  set_time_limit(5m)
+  var replay = Replay(:cruise)
+  replay.drive_until(marksman, race => not race.ledger.delays.is_empty())
+  delay = copy replay.race.ledger.delays[0]
+  expect delay.giver == :red and wears_sign(replay, delay.victim, :red)
+  expect not shows_clock(replay, delay.victim, "2.0", :red) and expect_no_heap_hidden(replay) > 0
+
+  replay.hold(Controls { pace: :linger })
+  replay.play_until(race => race.tick >= delay.tick + 108)
+  expect signs_in(replay.race, 0.0).size == 1
+  replay.play_until(_ => true)
+  expect signs_in(replay.race, 0.0).is_empty() and not wears_sign(replay, delay.victim, :red)
+}
+
+test "your own sign is in the giver's color, and counts down" with test_tabs {
+  set_time_limit(5m)
+  var replay = Replay(:cruise, route: :match_day)
+  replay.drive_until(autopilot, race => race.ledger.delays.any(it => it.victim == :red))
+  delay = copy replay.race.ledger.delays.last() else panic("there was one")
+  expect (delay.giver, delay.tick) == (:green, 836)
+  expect replay.tab.has_text(css(".notice"), "Don Fausto")
+  for (tick, left) in [(852, "1.8"), (888, "1.2"), (924, "0.6")] {
+    replay.drive_until(autopilot, race => race.tick == tick)
+    expect wears_sign(replay, :red, :green) and shows_clock(replay, :red, left, :green)
+  }
+}
+
+type Load = Int where 0 <= it <= 92
+type Place = Int where -200 <= it <= 100
+
+// Match Day's needle has both words, and starts at 9,960 pixels.
+test "wherever delayed cabins are, their signs are clear of the guide's words and of each other" (
+  places: [(Place, Load); 4],
+) {
+  cabins = Line.all.map(line => {
+    (place, load) = places[Int(line)]
+    loaded(line, (9960 + place) * px, load)
+  })
+
+  var race = staged(Route.match_day.course(0), cabins)
+  for cabin in cabins {
+    for i in 0..8 {
+      source = Source.roof(if cabin.line == :red { :blue } else { :red })
+      add_stone(edit race, Stone { x: cabin.x, depth: cabin.roof_depth() + 250 * i, source })
+    }
+  }
+
+  _ = race.step([Controls {}; 4])
+  var taken = obstacles.guide_words(race)
+  expect taken.size == 2 and signs_in(race, 0.0).size == race.ledger.delays.size
+  for sign in signs_in(race, 0.0) {
+    expect not taken.any(other => other.overlaps(sign.area))
+    taken.push(sign.area)
+  }
+}
