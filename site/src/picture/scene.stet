@@ -10,6 +10,7 @@ import ./captions
 import ./chalk { Chalk }
 import ./city { Strip }
 import ./obstacles
+import ./pointers
 import ./signs
 import ./stations
 import ./weather
@@ -34,6 +35,7 @@ pub fn Scene.draw(self, race: Race, terminus: Str, lag: F64) {
     for cabin in reverse race.cabins { cables.draw_cable(@chalk, camera, cabin, lag) }
     weather.draw_hail(@chalk, camera, race.stones, lag)
     cabins.draw(@chalk, race.cabins, lag)
+    pointers.draw(@chalk, camera, race.cabins, lag)
     signs.draw(@chalk, race, lag)
     aiming.draw(@chalk, camera, race, lag)
 
