@@ -32,4 +32,6 @@ pub fn Camera.new(x: F64, canvas_width: F64, canvas_height: F64) -> Camera {
 
 pub fn Camera.right(self) -> F64 { @left + @width }
 
+pub fn Camera.middle(self) -> F64 { @left + @width / 2.0 }
+
 pub fn Camera.sees(self, x: F64, reach: F64) -> Bool { @left - reach < x < @right() + reach }

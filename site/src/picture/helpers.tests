@@ -8,6 +8,7 @@ import ../rules/pilot
 import ../rules/race { Race }
 import ../rules/routes { Route }
 import ./chalk { Color, Point }
+import ./lettering
 
 pub data Replay {
   tab: BrowserTab,
@@ -133,10 +134,43 @@ pub fn Replay.is_bold(self, point: Point, colors: [Color]) -> Bool {
   colors.any(color => chalk_in(pixel, color) > 0.75)
 }
 
+// The chalk whose hue is nearest to a pixel's, and how much of it there is.
+pub fn Replay.nearest_chalk(self, point: Point) -> (Color, F64) {
+  pixel = @pixel_at(point)
+  seen = above_slate([pixel.r, pixel.g, pixel.b])
+  nearest = Color.all.filter(color => color != :slate).min_by(color => {
+    full = above_slate(channels(color))
+    [0, 1, 2].sum(i => (seen[i] - full[i] * seen.sum() / full.sum()).abs()).to_int_clamped()
+  })
+
+  color = nearest else panic("there's chalk in the box")
+  (color, chalk_in(pixel, color))
+}
+
 // The grain dims single pixels, so this takes the brightest of a few.
-pub fn Replay.shows(self, x: F64, y: F64, color: Color) -> Bool {
+pub fn Replay.shows(self, x: F64, y: F64, color: Color, least: F64 = 0.6) -> Bool {
   nearby = [0.0, -1.0, 1.0]
-  nearby.any(across => nearby.any(down => @chalk_at(x + across, y + down, color) > 0.6))
+  nearby.any(across => nearby.any(down => @chalk_at(x + across, y + down, color) > least))
+}
+
+// Whether `text` is written with the middle of its top at `at`. This looks at both ends of each
+// line and curve, for chalk that's stronger than `least`.
+pub fn Replay.reads(self, text: Str, at: Point, height: F64, color: Color, least: F64 = 0.6) -> Bool {
+  (writing, size) = (lettering.lay_out(text), height / 14.0)
+  writing.letters.all(letter => {
+    ends_of(letter.strokes).all(end => {
+      x = at.x + (letter.x + end.x - writing.width / 2.0) * size
+      @shows(x, at.y + (letter.y + end.y) * size, color, least: least)
+    })
+  })
+}
+
+fn ends_of(path: Str) -> List<Point> {
+  commands = path.replace("L", "M").replace("C", "M").split('M').list()
+  commands.filter(command => command != "").map(command => {
+    numbers = command.trim().split(' ').list().map(it => it.to_float() else panic("not a number"))
+    Point { x: numbers[numbers.size - 2], y: numbers[numbers.size - 1] }
+  })
 }
 
 fn channels(color: Color) -> List<Int> {

@@ -8,17 +8,17 @@ import ./cables
 import ./camera { Camera, grip_of }
 import ./captions
 import ./chalk { Chalk }
-import ./city { Strip }
+import ./city { City }
 import ./obstacles
 import ./pointers
 import ./signs
 import ./stations
 import ./weather
 
-pub type Scene { chalk: Chalk, far_city: Strip, near_city: Strip }
+pub type Scene { chalk: Chalk, city: City }
 
 pub fn Scene.new(pen: CanvasRenderingContext2D) -> Scene {
-  Scene { chalk: Chalk(pen), far_city: city.far_strip(), near_city: city.near_strip() }
+  Scene { chalk: Chalk(pen), city: City() }
 }
 
 pub fn Scene.draw(self, race: Race, terminus: Str, lag: F64) {
@@ -26,11 +26,11 @@ pub fn Scene.draw(self, race: Race, terminus: Str, lag: F64) {
   camera = Camera(grip_of(race.cabin(:red), lag).x, F64(canvas.width), F64(canvas.height))
   @chalk.begin(camera.scale)
   @chalk.at(-camera.left, -camera.top, () => {
-    @far_city.draw(@chalk, camera)
+    @city.draw_far(@chalk, camera, race.course)
     cables.draw_pylons(@chalk, camera, race, lag)
     stations.draw(@chalk, camera, race.course, terminus)
     obstacles.draw(@chalk, camera, race, (F64(race.tick) + lag) / F64(ticks_per_second))
-    @near_city.draw(@chalk, camera)
+    @city.draw_near(@chalk, camera, race.course)
     obstacles.draw_guides(@chalk, race)
     for cabin in reverse race.cabins { cables.draw_cable(@chalk, camera, cabin, lag) }
     weather.draw_hail(@chalk, camera, race.stones, lag)

@@ -9,25 +9,14 @@ import ./cabins { below_grip, expect_no_heap_hidden }
 import ./chalk { Color }
 import ./helpers { Replay, autopilot, marksman }
 
-// Whether `text` is written with its top in the middle at `at`. This looks at the point where each
-// letter's first stroke begins.
-fn is_written(replay: Replay, text: Str, at: Point, height: F64, color: Color) -> Bool {
-  (writing, size) = (lettering.lay_out(text), height / 14.0)
-  writing.letters.all(letter => {
-    start = letter.strokes[1..].split(' ').list()[..2].map(it => it.to_float() else panic("a move"))
-    x = at.x + (letter.x + start[0] - writing.width / 2.0) * size
-    replay.shows(x, at.y + (letter.y + start[1]) * size, color)
-  })
-}
-
 fn wears_sign(replay: Replay, line: Line, color: Color) -> Bool {
-  is_written(replay, "minor", below_grip(replay.race, line, 111), 16.0, color)
-    and is_written(replay, "delay", below_grip(replay.race, line, 133), 16.0, color)
+  replay.reads("minor", below_grip(replay.race, line, 111), 16.0, color)
+    and replay.reads("delay", below_grip(replay.race, line, 133), 16.0, color)
 }
 
 fn shows_clock(replay: Replay, line: Line, text: Str, color: Color) -> Bool {
   top = below_grip(replay.race, line, 117)
-  is_written(replay, text, Point { x: top.x + 70.0, y: top.y }, 25.0, color)
+  replay.reads(text, Point { x: top.x + 70.0, y: top.y }, 25.0, color)
 }
 
 test "a rival that you delay wears a red sign until the delay is over" with test_tabs {
