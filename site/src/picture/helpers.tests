@@ -155,7 +155,14 @@ pub fn Replay.shows(self, x: F64, y: F64, color: Color, least: F64 = 0.6) -> Boo
 
 // Whether `text` is written with the middle of its top at `at`. This looks at both ends of each
 // line and curve, for chalk that's stronger than `least`.
-pub fn Replay.reads(self, text: Str, at: Point, height: F64, color: Color, least: F64 = 0.6) -> Bool {
+pub fn Replay.reads(
+  self,
+  text: Str,
+  at: Point,
+  height: F64,
+  color: Color,
+  least: F64 = 0.6,
+) -> Bool {
   (writing, size) = (lettering.lay_out(text), height / 14.0)
   writing.letters.all(letter => {
     ends_of(letter.strokes).all(end => {

@@ -51,8 +51,8 @@ table strokes_of(letter: Char) -> Str {
 
 table advance_of(letter: Char) -> F64 {
   'I' or '!' or '¡' or '.' or ' ' => 6.4
-  'M' or 'W'               => 14.4
-  else                     => 12.2
+  'M' or 'W'                      => 14.4
+  else                            => 12.2
 }
 
 pub data Letter { strokes: Text, x: F64, y: F64 }

@@ -8,18 +8,36 @@ import ./race { Race }
 // `side` is 1 for a lean forward, and -1 for a lean back.
 pub data Aim { target: Line, side: Int }
 
+// The rival has room on its roof and isn't standing or delayed, and neither cabin has arrived.
+pub spec fn is_fair_game(race: Race, line: Line) -> Bool {
+  (player, rival) = (race.cabins[0], race.cabins[Int(line)])
+  line != :red
+    and rival.heap.size < 100
+    and rival.stall == 0
+    and max(player.x, rival.x) < race.course.finish()
+    and every delay in race.ledger.delays { delay.victim != line or race.tick - delay.tick > 120 }
+}
+
 pub fn aims(race: Race) -> List<Aim> {
+  claim result.is_empty() or race.cabins[0].heap.size >= 8
+  claim every found in result { is_fair_game(race, found.target) }
+
   if race.cabin(:red).load() < stones_to_delay { return [] }
   [1, -1].filter_map(side => target_on(race, side).map(target => Aim { target, side }))
 }
 
 fn target_on(race: Race, side: Int) -> Line? {
+  claim if result is some(line) { is_fair_game(race, line) }
+
   player = race.cabin(:red)
   var stone = average_spill(player, side), ticks = 0
 
   // In a tick, a cabin moves before it spills.
   stone.x += player.speed
   while stone.depth < ground_depth and race.course.landing_place(stone) is none {
+    invariant stone.source == :roof(:red) and stone.fall >= 0 and ticks >= 0
+    invariant stone.fall >= min(22 * ticks, 540) and stone.depth >= 540 * (ticks - min(ticks, 25))
+
     stone = stone.moved()
     ticks += 1
     in_the_way = race.cabins.filter(cabin => catches(cabin, stone, ticks))

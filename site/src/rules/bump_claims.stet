@@ -10,14 +10,14 @@ pub spec fn Race.is_running_into_something(self, cabin: Cabin) -> Bool {
   }
 }
 
-// The cabin at `at` is bumped if it runs into something, and not otherwise. Until it arrives,
-// nothing else stops it.
+// The cabin at `at` is bumped if it runs into something, and not otherwise. That stops it for
+// two seconds, counting this tick. Until it arrives, nothing else stops it, not even a delay.
 pub spec fn is_bumped_fairly(before: Race, after: Race, at: Int) -> Bool {
   require 0 <= at < before.cabins.size
 
   (was, now) = (before.cabins[at], after.cabins[at])
   if before.is_running_into_something(was) {
-    now.bumps == was.bumps + 1 and now.stall == stall_ticks - 1 and now.x == was.x
+    now.bumps == was.bumps + 1 and now.stall == 2 * 60 - 1 and now.x == was.x
   } else if was.x >= before.course.finish() {
     now.bumps == was.bumps and now.x >= was.x
   } else if was.stall > 0 {

@@ -48,6 +48,7 @@ pub type Cabin {
   claim every source in @heap { source != :roof(@line) }
   claim 0 <= @speed <= Pace.hurry.speed
   claim 0 <= @stall <= stall_ticks
+  claim @stall == 0 or @speed == 0
 
 pub fn Cabin.new(line: Line, x: Int) -> Cabin { Cabin { line, x } }
 

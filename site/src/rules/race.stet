@@ -1,9 +1,7 @@
 // A race: four cabins, the hail in the air, and what happens in one tick.
-import ./cabin {
-  Cabin, Controls, Pace, capacity, carried, half_width, roof_drop, sag_per_stone, stall_ticks,
-}
+import ./cabin { Cabin, Controls, Pace, capacity, carried, half_width, roof_drop, sag_per_stone }
 import ./course { Course }
-import ./delay { Delay, Hit, Ledger }
+import ./delay { Delay, Hit, Ledger, counting_ticks, has_earned, has_had_respite }
 import ./hail { Stone, falling_speed, ground_depth, spilled_from }
 import ./leg { Leg }
 import ./lines { Line, cables_are_gentle, px }
@@ -11,7 +9,7 @@ import ./obstacle { Kind, Obstacle, touches }
 import ./storm { is_beat, ticks_per_beat }
 import ./swing { degree }
 
-part bump_claims, enough_hail, finish_claims, hail_claims
+part bump_claims, delay_claims, enough_hail, finish_claims, hail_claims
 
 // Storms that are further than this from every cabin are out of sight, and aren't simulated.
 pub const storm_horizon = 2000 * px
@@ -104,6 +102,12 @@ pub fn Race.step(edit self, controls: [Controls]) -> List<Event> {
   claim every at in 0..@cabins.size { sheds_in_peace(old self, self, at) }
   claim every cabin in @cabins { is_hailed_on(cabin.x, @course, @tick, followed(@flights)) }
 
+  // Those about delays are in delay_claims.stet.
+  claim counts_fairly(old self, self)
+  claim delays_fairly(old self, self)
+  claim reports_delays(old self, self, result)
+  claim every at, wanted in controls { is_slowed_fairly(old self, self, at, wanted, @tick) }
+
   // The order of arrival is in finish_claims.stet.
   claim places_fairly(old self, self)
 
@@ -135,6 +139,11 @@ pub fn Race.step(edit self, controls: [Controls]) -> List<Event> {
   }
 
   @count_deliveries(events)
+  prove showers(events, @tick) == caught_spills(@flights, @tick)
+  prove every at, was in old @cabins { moves_if_it_has_speed(was, @cabins[at], @course) }
+  prove every hit: Hit { counts_now(self, hit) == still_counts(old self, self, hit) }
+  prove every event in events { event is not :delayed(_, _) }
+  prove places_fairly(old self, self)
   @judge_delays(edit events)
   events
 }
@@ -149,13 +158,22 @@ fn Race.drive_all(edit self, controls: [Controls], edit events: List<Event>) {
 
   claim every at, was in old @cabins { keeps_lingering(was, @cabins[at], controls[at], @course) }
   claim every at, was in old @cabins { @cabins[at].swing == was.swing }
+  claim every at, was in old @cabins { moves_if_it_has_speed(was, @cabins[at], @course) }
   claim @arrivals.size >= old @arrivals.size and @arrivals[..old @arrivals.size] == old @arrivals
   claim every arrival in @arrivals[old @arrivals.size..] { arrival.tick == @tick }
-  claim every event in events { (old events).has(event) or event is not :sprinkled(_, _) }
+  claim every event in events {
+    (old events).has(event) or event is :bumped(_, _) | :cleared(_, _) | :arrived(_)
+  }
+
+  claim every at, wanted in controls { is_slowed_fairly(old self, self, at, wanted, @tick) }
 
   for at, wanted in controls {
     invariant every done in 0..at { is_bumped_fairly(old self, self, done) }
     invariant every done in 0..at { remembers_touches(old self, self, (old @cabins)[done]) }
+    invariant every done in 0..at {
+      is_slowed_fairly(old self, self, done, controls[done], @tick)
+    }
+
     invariant every next in at..@cabins.size { is_left_alone(old self, self, next) }
 
     @drive(at, wanted, edit events)
@@ -171,6 +189,7 @@ fn Race.drive(edit self, at: Int, controls: Controls, edit events: List<Event>) 
 
   claim is_bumped_fairly(old self, self, at)
   claim remembers_touches(old self, self, (old @cabins)[at])
+  claim is_slowed_fairly(old self, self, at, controls, @tick)
   claim every other in 0..@cabins.size { other == at or is_left_alone(old self, self, other) }
 
   line = @cabins[at].line
@@ -275,6 +294,8 @@ fn Race.let_hail_fall(edit self, edit events: List<Event>) {
     (old events).has(event) or is_no_false_alarm(event, @flights)
   }
 
+  claim showers(events, @tick) == showers(old events, @tick) + caught_spills(@flights, @tick)
+  claim every event in events { (old events).has(event) or event is not :delayed(_, _) }
   claim every at, was in old @cabins {
     @cabins[at].heap.size == was.heap.size + catches(@flights, at)
   }
@@ -292,6 +313,7 @@ fn Race.let_hail_fall(edit self, edit events: List<Event>) {
       (old events).has(event) or is_no_false_alarm(event, @flights)
     }
 
+    invariant showers(events, @tick) == showers(old events, @tick) + caught_spills(@flights, @tick)
     invariant every at, was in old @cabins {
       @cabins[at].heap.size == was.heap.size + catches(@flights, at)
     }
@@ -354,13 +376,40 @@ fn Race.count_deliveries(edit self, events: [Event]) {
 
 // All of a tick's stones are counted first, so the order in which they landed doesn't matter.
 fn Race.judge_delays(edit self, edit events: List<Event>) {
-  landed = events.filter_map(event => hit_in(event, @tick))
-  racing = Line.all.filter(line => @arrival_tick(line) is none)
-  @ledger.count(landed, @tick, racing, racing.filter(line => @cabin(line).speed > 0))
-  for delay in @ledger.judge(@tick) { events.push(:delayed(delay.giver, delay.victim)) }
+  // Giving a delay takes no hail, ground or dignity from anyone.
+  claim identical(self, Race { ..old self, ledger: @ledger })
+  claim @ledger.hits
+    == (old @ledger.hits + showers(old events, @tick)).filter(hit => counts_now(old self, hit))
+  claim delays_fairly(old self, self)
+  claim if (old events).all(it => it is not :delayed(_, _)) {
+    reports_delays(old self, self, events)
+  }
+
+  claim events
+    == old events + new_delays(old self, self).map(it => Event.delayed(it.giver, it.victim))
+
+  hits = (@ledger.hits + hits_in(events, @tick)).filter(hit => @counts(hit))
+  for delay in @ledger.judge(hits, @tick) { events.push(:delayed(delay.giver, delay.victim)) }
 }
 
-fn hit_in(event: Event, tick: Int) -> Hit? {
-  :showered(from, onto) = event else return none
-  Hit { from, onto, tick }
+// A racing cabin has no speed only in the ticks that it stands after a bump.
+fn Race.counts(self, hit: Hit) -> Bool {
+  claim result == counts_now(self, hit)
+
+  @tick - hit.tick < counting_ticks
+    and @arrival_tick(hit.from) is none
+    and @arrival_tick(hit.onto) is none
+    and @cabin(hit.onto).speed > 0
+    and not @ledger.spares(hit.onto, @tick)
+}
+
+fn hits_in(events: [Event], tick: Int) -> List<Hit> {
+  claim result == showers(events, tick)
+
+  var hits = List<Hit>()
+  for event in events {
+    if event is :showered(from, onto) { hits.push(Hit { from, onto, tick }) }
+  }
+
+  hits
 }
