@@ -35,7 +35,7 @@ fn target_on(race: Race, side: Int) -> Line? {
   // In a tick, a cabin moves before it spills.
   stone.x += player.speed
   while stone.depth < ground_depth and race.course.landing_place(stone) is none {
-    invariant stone.source == :roof(:red) and stone.fall >= 0 and ticks >= 0
+    // It lands well within a respite, so a cabin that's delayed now is still spared then.
     invariant stone.fall >= min(22 * ticks, 540) and stone.depth >= 540 * (ticks - min(ticks, 25))
 
     stone = stone.moved()

@@ -4,6 +4,7 @@ import ./course { Course }
 import ./helpers { loaded, passing }
 import ./lines { px }
 import ./race { Event, add_stone, staged }
+import ./swing { Lean }
 
 // Here the cables are in the same order as at the station, and the sky is open for a long way.
 const start = -8800 * px
@@ -40,6 +41,18 @@ test "red holds forward over the ringed cabin, which is delayed within a second"
   expect tallies.size > 4 and aims(race) == [] and announcer.words.contains("Doña Remedios")
   expect race.ledger.slowing(:yellow, race.tick + 1)?.giver == :red
   expect Line.all.map(line => race.ledger.caused_by(line)) == [1, 0, 0, 0]
+}
+
+test "a good tip on the way to the finish wins a place" {
+  for (lean, place) in [(Lean.upright, 2), (Lean.forward, 1)] {
+    var race = among([passing(:red, 0, 50, :hurry), passing(:yellow, 80 * px, 60, :hurry)])
+    hurry = Controls { pace: :hurry }
+    while race.arrival_tick(:red) is none {
+      _ = race.step([Controls { ..hurry, lean }, hurry, hurry, hurry])
+    }
+
+    expect race.place(:red) == place
+  }
 }
 
 // There's no ring on a roof that's full, higher or out of reach, or with fewer than eight to tip.
