@@ -19,6 +19,16 @@ It's written in Stet, whose pages are experimental, and has only been tried in C
     stet prove
     stet release        # writes the site to site/dist
 
+## An open question
+
+**Should a bump cost more still?** At two seconds, crashing through the low passages loses to the gauge on The Morning Commute, but still sets the better time on the longer routes, where loading up takes longer than a bump does. These are scripted players against the usual rivals. The one that crashes always hurries, and rocks when it's too heavy.
+
+| Route | Obeying the gauge at once | Crashing |
+|-|-|-|
+| The Morning Commute | 0:34.8, 1st | 0:38.2, 3rd |
+| Match Day | 0:58.5, 1st | 0:57.5, 2nd |
+| Gran Poder | 1:26.8, 3rd | 1:19.5, 3rd |
+
 ## Delays
 
 - A cabin is delayed once it has caught eight stones spilled by one other cabin within 60 ticks, which is a second. Different cabins' stones don't add up, and the sky's never count. If two reach eight together, the one delay is credited to red, then yellow, green and blue.
@@ -26,11 +36,11 @@ It's written in Stet, whose pages are experimental, and has only been tried in C
 - No stone counts during a delay or the three seconds after it, and then every count starts from nothing. Nor does one count on a cabin that's standing after a bump, or once either cabin has arrived. Such stones still land and weigh.
 - While you carry eight stones or more, a red ring marks the rival that a tip would land on and count against, and its arrow shows which way to lean. **The ring is an estimate.** It follows one average stone, as if everyone kept their speed and height. Real stones scatter, and a roof takes a moment to tilt.
 - Your stones that count against a rival show as tally marks beside it. A delayed cabin wears a "Minor delay" sign in the giver's color, and yours shows the seconds left.
-- A delay that you cause or suffer is announced at once, unless your own bump is being announced. The results give each driver's "Delays caused".
+- A delay that you cause or suffer is announced at once, unless your own bump is being announced, and then it follows that. The results give each driver's "Delays caused".
 
 ## The rules that it keeps
 
-The proofs cover every course that can be built, and any controls for any cabin. They're about calls that return, and don't show that the code never panics. They stop at the rules: what's on the canvas is only tested, by reading pixels from some frames of the fixed routes. The player's cabin and heap are read on a phone either way up and on two larger screens, and the rest only at a desktop's size.
+The proofs cover every course that can be built, and any controls for any cabin. They're about calls that return, and don't show that the code never panics. They stop at the rules: what's on the canvas is only tested, by reading pixels from some frames of the fixed routes. The player's cabin and heap, and the marks at the edges, are read on a phone either way up and on larger screens, and the rest only at a desktop's size.
 
 **The sag matches the visible heap.**
 - Proved: a cabin hangs below its empty cable by the same distance for each stone on its roof, and its heap is laid out with one dot for each of those stones.
@@ -55,13 +65,26 @@ The proofs cover every course that can be built, and any controls for any cabin.
 - It doesn't foresee what a rival tips on you later, so a spill at the last moment can still sink you into something.
 
 **A bump costs only time and a little dignity.**
-- Proved, of every tick: a cabin is bumped exactly when it starts the tick touching an obstacle that hasn't bumped it before. That stops it for a fixed time and adds one to its count, and takes no hail and no ground from anyone. Otherwise, a cabin that's still racing either moves forward or gets nearer the end of that stop, and it has arrived once it reaches the finish.
+- Proved, of every tick: a cabin is bumped exactly when it starts the tick touching an obstacle that hasn't bumped it before. That stops it for two seconds and adds one to its count, and takes no hail and no ground from anyone. Otherwise, a cabin that's still racing either moves forward or gets nearer the end of that stop, and it has arrived once it reaches the finish.
 - Only tested: that each bump is reported once, and that each kind of obstacle, and every one on Match Day, is drawn about as wide and as high as it bumps. Over each cabin's length, a crossing comes within eight pixels of that height, and anything else within twenty.
+
+**A cabin is delayed just when eight stones that count have fallen on it from one roof.**
+- Proved, of every tick: the stones that count are just the spills that a roof really caught in the last 60 ticks, less those that the rules above leave out. A cabin is given a delay exactly when eight of them came from one cabin. It goes on record against that cabin, or the first of them in a tie, and is reported as an event.
+- Proved: two delays of one cabin are always more than five seconds apart, so it gets its three seconds of respite. The record never loses a delay or holds one twice, and the four drivers' counts add up to it.
+- Only tested: that the results show those counts, the announcements, and the signs and tally marks.
+
+**A delay costs only time.**
+- Proved, of every tick: a racing cabin that isn't standing brakes or speeds up at the usual rates toward the pace that it's asked for. Only scraping, or the 120 ticks of a delay, hold it below that. Giving a delay changes nothing but the record of delays.
+- All that's proved above about heaps, bumps and ground covers a delayed cabin too, so one that lingers still gets enough hail. Going slower does keep it longer under a cloud, or under a rival.
+
+**The ring is an estimate.**
+- Proved: there's none unless you have eight stones, or on a rival that's full, standing or delayed, or once either of you has arrived.
+- Only tested: that it picks the rival that an average stone would hit, that there's none for a stone that would land during a respite, and that it's drawn there without hiding a heap.
 
 **Places go by who's ahead.**
 - Proved, of every tick: a place or a time never changes once it's given, and of the cabins that cross the line together, the one that's furthest past it comes first.
 
-It's also proved that a key that drives never pauses or restarts the race, and that a time is judged a new best just when it beats a saved one. The rest of the controls, the rivals, the announcements, the bare slate behind the words at the top, what the results say and the saving of times are only tested. No test listens to the sound.
+It's also proved that a key that drives never pauses or restarts the race, and that a time is judged a new best just when it beats a saved one. The rest of the controls, the rivals, the announcements, the bare slate behind the words at the top, the room around the guide's words, the districts and altitudes, the menu's fit, what the results say and the saving of times are only tested. No test listens to the sound.
 
 ## Choices that the brief left open
 
@@ -77,13 +100,17 @@ It's also proved that a key that drives never pauses or restarts the race, and t
 - The driving keys go by their place on the keyboard, and P and R by their letter. Where one key is both, as R is in Colemak, it drives.
 - Your first time on a fixed route is "the time to beat". Only a faster one is "your best time yet".
 - A dead heat goes to red, then yellow, green and blue.
-- A rival that's off the screen is marked at that edge, at its height and in its color.
-- Every route goes from El Alto, over the brick hillsides, to the towers of the center, and each pylon gives its altitude.
+- Each lean has its own ring, so there can be two. A ring goes by whether the stone would count when it lands, so it comes back just before a respite ends. A rival on which it wouldn't count still shelters one below.
+- A tally is wiped when its cabin is bumped or delayed, or when either cabin arrives. Every heap is drawn in front of the rings, tallies and signs, so in a bunch one may cover part of them.
+- Your bump's announcement has four seconds to be read. A delay in that time is announced afterward, as is the second of two in one tick. Delays between rivals aren't announced.
+- Where they'd cover the guide's "over" or "under", a bump's noise moves up and a sign is let down on its strings.
+- A rival that's off the screen is marked at that edge, in its color. The mark points at the height at which its roof would come into view.
+- About the first 30% of every route is El Alto and the last 30% is the center, with the brick hillsides between. Every route drops from 4,100 meters to 3,600, and each pylon gives its altitude.
 - You start at the back. The four cables change places at each pylon, so everyone has a turn on top.
 - Rivals have your controls and your top speed. They ease off when they're far ahead of you, and concentrate when they're behind.
 
 ## The code
 
-In site/src, rules/ has the race and its claims, with no vars or views. What a whole tick promises is listed on `Race.step`, and spelled out in bump_claims.stet, hail_claims.stet, finish_claims.stet and enough_hail.stet. picture/ draws a race on a canvas, and views/ has the markup. game.stet holds the state and the clock.
+In site/src, rules/ has the race and its claims, with no vars or views. What a whole tick promises is listed on `Race.step`, and spelled out in bump_claims.stet, delay_claims.stet, hail_claims.stet, finish_claims.stet and enough_hail.stet. picture/ draws a race on a canvas, and views/ has the markup. game.stet holds the state and the clock.
 
 The page uses Stet's look, icons, dialog, shortcuts and data_table. It leaves out toasts, since an announcement replaces the last one beside the passenger, where toasts would stack up over the pads. The driving keys don't go through shortcuts, which hears a press but not a release.
