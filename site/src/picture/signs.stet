@@ -12,9 +12,10 @@ import ./obstacles
 const board = Area { left: -44.0, top: 104.0, right: 44.0, bottom: 156.0 }
 const clock_width = 62.0
 
-data Sign { grip: Point, area: Area, giver: Line, clock: Text? }
+data Sign { grip: Point, area: Area, strings: List<Area>, giver: Line, clock: Text? }
 
-// A sign is let down on its strings if a guide's word or another sign is in the way.
+// A sign is let down on its strings if a guide's word or another sign is in the way. A string
+// that would cross one is left out.
 fn signs_in(race: Race, lag: F64) -> List<Sign> {
   var signs = List<Sign>(), taken = obstacles.guide_words(race)
   for cabin in race.cabins {
@@ -23,8 +24,11 @@ fn signs_in(race: Race, lag: F64) -> List<Sign> {
     var area = board.moved_to(grip)
     if is_player { area.right += clock_width }
     area = area.moved_to(Point { x: 0.0, y: area.shift_clear_of(taken, 1.0) })
+    strings = [grip.x - 26.0, grip.x + 26.0]
+      .map(x => Area { left: x, top: grip.y + 92.0, right: x, bottom: area.top })
+      .filter(string => not taken.any(other => other.overlaps(string)))
     clock = if is_player { some(seconds(delay.tick + delay_ticks - race.tick)) } else { none }
-    signs.push(Sign { grip, area, giver: delay.giver, clock })
+    signs.push(Sign { grip, area, strings, giver: delay.giver, clock })
     taken.push(area)
   }
 
@@ -40,8 +44,10 @@ fn seconds(ticks: Int) -> Text {
 pub fn draw(chalk: Chalk, race: Race, lag: F64) {
   for sign in signs_in(race, lag) {
     (x, area, color) = (sign.grip.x, sign.area, color_of(sign.giver))
-    hook = sign.grip.y + 92.0
-    chalk.stroke("M{x - 26.0} {hook} V{area.top} M{x + 26.0} {hook} V{area.top}", color)
+    for string in sign.strings {
+      chalk.stroke("M{string.left} {string.top} V{string.bottom}", color)
+    }
+
     chalk.outline(
       box(area.left, area.top, area.right - area.left, area.bottom - area.top),
       color,

@@ -71,7 +71,9 @@ test "wherever delayed cabins are, their signs are clear of the guide's words an
   var taken = obstacles.guide_words(race)
   expect taken.size == 2 and signs_in(race, 0.0).size == race.ledger.delays.size
   for sign in signs_in(race, 0.0) {
-    expect not taken.any(other => other.overlaps(sign.area))
+    expect not taken.any(
+      other => other.overlaps(sign.area) or sign.strings.any(it => other.overlaps(it))
+    )
     taken.push(sign.area)
   }
 }
