@@ -7,11 +7,13 @@ import ./helpers { Replay, autopilot, on_screen }
 
 with test_tabs
 
-// The cabin is upright and in view, with no other cabin, obstacle or falling stone near it.
+// The cabin is upright and in view, with no sign, and no other cabin, obstacle or falling stone
+// near it.
 fn is_in_plain_sight(race: Race, cabin: Cabin) -> Bool {
   60.0 < on_screen(race, cabin.x, 0).x < 940.0
     and cabin.swing.tilt.abs() < degree / 2
     and cabin.stall == 0
+    and race.ledger.slowing(cabin.line, race.tick + 1) is none
     and race.cabins.count(other => (other.x - cabin.x).abs() < 95 * px) == 1
     and race.stones.all(it => (it.x - cabin.x).abs() > 50 * px or it.depth > cabin.roof_depth())
     and race.course.next_obstacles(cabin.x).all(it => it.entry() > cabin.x)

@@ -6,9 +6,10 @@ import ./helpers { Replay, on_screen }
 with test_tabs
 
 // It's among the player's next obstacles, and all in view with no cabin or falling stone in front.
+// The marks for rivals that are off the screen take up the last 75 pixels.
 fn is_in_plain_sight(race: Race, obstacle: Obstacle) -> Bool {
   (from, to) = (obstacle.from - 30 * px, obstacle.to() + 30 * px)
-  is_hidden = on_screen(race, to, 0).x >= 1000.0
+  is_hidden = on_screen(race, to, 0).x >= 925.0
     or race.cabins.any(it => from - 50 * px < it.x < to + 50 * px)
     or race.stones.any(it => from < it.x < to and (it.depth - obstacle.edge).abs() < 70 * px)
   not is_hidden and race.course.next_obstacles(race.cabin(:red).x).has(obstacle)
