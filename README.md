@@ -6,9 +6,10 @@ A cable car race over La Paz, drawn in chalk on slate. You can't steer, but it's
 |-|-|
 | ↓ or S | linger |
 | ↑ or W | hurry |
+| Space | stop, for as long as you like |
 | ← and →, or A and D | lean. One way aims a spill, and rocking between the two empties the roof |
 
-The four pads on the screen do the same for a finger or a mouse. P or Escape pauses, and R starts again. The gauge shows your load in stones, with the loads that pass the next obstacle in green. There are three fixed routes, whose best times are kept in your browser, and one that's different every time.
+The five pads on the screen do the same for a finger or a mouse. P or Escape pauses, and R starts again. The gauge shows your load in stones, with the loads that pass the next obstacle in green. There are three fixed routes, whose best times are kept in your browser, and one that's different every time.
 
 Land eight stones on one rival within a second, and it suffers a minor delay. They can do the same to you.
 
@@ -19,22 +20,21 @@ It's written in Stet, whose pages are experimental, and has only been tried in C
     stet prove
     stet release        # writes the site to site/dist
 
-## An open question
+## Stops
 
-**Should a bump cost more still?** At two seconds, crashing through the low passages loses to the gauge on The Morning Commute, but still sets the better time on the longer routes, where loading up takes longer than a bump does. These are scripted players against the usual rivals. The one that crashes always hurries, and rocks when it's too heavy.
-
-| Route | Obeying the gauge at once | Crashing |
-|-|-|-|
-| The Morning Commute | 0:34.8, 1st | 0:38.2, 3rd |
-| Match Day | 0:58.5, 1st | 0:57.5, 2nd |
-| Gran Poder | 1:26.8, 3rd | 1:19.5, 3rd |
+- While you hold Stop, your cabin brakes at the usual rate until it's at rest, and stays there. That overrides linger and hurry, whichever you pressed last. It works anywhere on the route, and the clock keeps running.
+- At rest, you can still lean and spill, and hail still sinks you. When you let go, you speed up as usual toward whatever pace you're holding.
+- A stop isn't a bump. It costs no dignity, and it ends as soon as you let go. A bump's two seconds run out whether you hold Stop or not, and so do a delay's.
+- Nor is a stop a shelter. A rival's stones count against you as usual, and if you rise or sink into an obstacle while at rest, it bumps you.
+- Rivals never choose to stop, and the gauge never tells you to.
 
 ## Delays
 
 - A cabin is delayed once it has caught eight stones spilled by one other cabin within 60 ticks, which is a second. Different cabins' stones don't add up, and the sky's never count. If two reach eight together, the one delay is credited to red, then yellow, green and blue.
-- For the next two seconds, it brakes to half its cruising speed and can't go faster. It can still linger and lean, and the delay keeps running out during a bump.
+- For the next two seconds, it brakes to half its cruising speed and can't go faster. It can still linger, stop and lean, and the delay keeps running out during a bump.
 - No stone counts during a delay or the three seconds after it, and then every count starts from nothing. Nor does one count on a cabin that's standing after a bump, or once either cabin has arrived. Such stones still land and weigh.
 - While you carry eight stones or more, a red ring marks the rival that a tip would land on and count against, and its arrow shows which way to lean. **The ring is an estimate.** It follows one average stone, as if everyone kept their speed and height. Real stones scatter, and a roof takes a moment to tilt.
+- While the gauge asks for a least load, as in "at least 50" or "50 to 72", there's no ring unless you carry at least 20 stones more than that. A tip with no ring counts like any other.
 - Your stones that count against a rival show as tally marks beside it. A delayed cabin wears a "Minor delay" sign in the giver's color, and yours shows the seconds left.
 - A delay that you cause or suffer is announced at once, unless your own bump is being announced, and then it follows that. The results give each driver's "Delays caused".
 
@@ -94,7 +94,7 @@ It's also proved that a key that drives never pauses or restarts the race, and t
 - Each heap has a rim in its cabin's color. Where heaps overlap, yours is in front, then yellow, green and blue, and each covers the stones behind it.
 - Spilled stones keep the color of the cabin that they came from. Tanks, roofs in the city and the pitch count as the ground.
 - A spill is announced if it comes down on a tank's lid, the band's stage or the pitch. One that hits a tank's side or legs, or a wall, stops there unannounced.
-- Storms stay put and never run out. A cabin can crawl but can't stop or reverse, so you can still leave a storm too light.
+- Storms stay put and never run out. A cabin can wait in one but can't reverse, so you can still leave a storm too light.
 - A cabin counts as an upright box, from its floor up to where it grips the cable. All of that has to pass under a crossing, so one that's too high bumps when its nose reaches the pole.
 - After a bump, a cabin stands for two seconds, and then scrapes along until it's past or at a safe height.
 - The driving keys go by their place on the keyboard, and P and R by their letter. Where one key is both, as R is in Colemak, it drives.
