@@ -10,9 +10,17 @@ pub spec fn Race.is_running_into_something(self, cabin: Cabin) -> Bool {
   }
 }
 
+// The cabin at `at` spends the coming tick standing after a bump.
+pub spec fn Race.is_held_by_bump(self, at: Int) -> Bool {
+  require 0 <= at < @cabins.size
+
+  @cabins[at].stall > 0 or @is_running_into_something(@cabins[at])
+}
+
 // The cabin at `at` is bumped if it runs into something, and not otherwise. That stops it for
-// two seconds, counting this tick. Until it arrives, nothing else stops it, not even a delay.
-pub spec fn is_bumped_fairly(before: Race, after: Race, at: Int) -> Bool {
+// two seconds, counting this tick, whatever its driver does. Until it arrives, nothing else stops
+// it, not even a delay, unless its driver is holding Stop in this very tick.
+pub spec fn is_bumped_fairly(before: Race, after: Race, at: Int, controls: Controls) -> Bool {
   require 0 <= at < before.cabins.size
 
   (was, now) = (before.cabins[at], after.cabins[at])
@@ -23,7 +31,9 @@ pub spec fn is_bumped_fairly(before: Race, after: Race, at: Int) -> Bool {
   } else if was.stall > 0 {
     now.bumps == was.bumps and now.stall == was.stall - 1 and now.x == was.x
   } else {
-    now.bumps == was.bumps and now.stall == 0 and now.x > was.x
+    now.bumps == was.bumps
+      and now.stall == 0
+      and (now.x > was.x or (controls.pace == :stop and now.x == was.x))
   }
 }
 

@@ -26,6 +26,7 @@ pub table Pace | speed: Int {
   linger       | 50
   cruise       | 340
   hurry        | 580
+  stop         | 0
 }
 
 pub data Controls { pace: Pace = :cruise, lean: Lean = :upright }
@@ -42,6 +43,8 @@ pub type Cabin {
   pub readonly heap: List<Source> = [],
   pub readonly bumps: Int = 0,
   pub readonly stall: Int = 0,
+  // It spent the last tick standing after a bump, even if that tick ran its stall down to zero.
+  pub readonly was_stalled: Bool = false,
 }
   claim @heap.size <= capacity
   // What a cabin spills never lands back on its own roof.
@@ -98,11 +101,23 @@ pub fn Cabin.rock(edit self, lean: Lean) -> Bool {
 
 // Moves along the cable for one tick.
 pub fn Cabin.travel(edit self, pace: Pace, is_scraping: Bool, is_delayed: Bool = false) {
-  // Nothing holds a cabin for good: either its stall runs down, or it gains ground.
-  claim if old @stall > 0 { @stall == old @stall - 1 and @x == old @x } else { @x > old @x }
-  claim identical(self, Cabin { ..old self, x: @x, speed: @speed, stall: @stall })
+  // Only its driver can hold a cabin for good. Otherwise its stall runs down, or it gains ground.
+  claim if old @stall > 0 {
+    @stall == old @stall - 1 and @x == old @x
+  } else {
+    @stall == 0 and (@x > old @x or (pace == :stop and @x == old @x))
+  }
 
-  if @stall > 0 {
+  claim identical(self, Cabin {
+    ..old self,
+    x: @x,
+    speed: @speed,
+    stall: @stall,
+    was_stalled: old @stall > 0,
+  })
+
+  @was_stalled = @stall > 0
+  if @was_stalled {
     @stall -= 1
     return
   }

@@ -102,6 +102,26 @@ test "a delayed cabin can still linger and lean" {
   expect race.cabin(:red).speed == 50 and race.cabin(:red).load() < 70
 }
 
+test "a cabin at rest by choice is delayed like any other, and the delay runs out while it waits" {
+  for (waiting, speed) in [(0, 170), (120, 420)] {
+    var race = open_sky()
+    start = race.cabin(:red).x
+    expect shower(edit race, :red, stones(7, :blue), pace: :stop) == []
+    expect shower(edit race, :red, stones(1, :blue), pace: :stop) == [:delayed(:blue, :red)]
+    for _ in 0..waiting { _ = shower(edit race, :red, [], pace: :stop) }
+    expect race.cabin(:red).x == start
+    for _ in 0..60 { _ = shower(edit race, :red, [], pace: :hurry) }
+    expect race.cabin(:red).speed == speed
+  }
+}
+
+test "stopping doesn't wipe the stones that count against a cabin" {
+  var race = open_sky()
+  expect shower(edit race, :red, stones(7, :blue)) == []
+  for _ in 0..30 { _ = shower(edit race, :red, [], pace: :stop) }
+  expect shower(edit race, :red, stones(1, :blue)) == [:delayed(:blue, :red)]
+}
+
 test "when two reach eight together, there's one delay, credited to red, yellow, green and blue" (
   victim: Line,
 ) {
@@ -147,13 +167,17 @@ test "a delay keeps running out during a bump" {
   }
 }
 
-test "stones sink a cabin that's standing after a bump, and count only once it moves" {
+test "stones sink a cabin that's standing after a bump, and count only after its two seconds" {
   var race = before_a_tank()
+  pace = each(Pace.cruise, Pace.stop)
   while race.cabin(:red).bumps == 0 { _ = shower(edit race, :red, []) }
-  for _ in 1..110 { _ = shower(edit race, :red, []) }
-  for _ in 110..120 { expect shower(edit race, :red, stones(1, :yellow)) == [] }
+  for _ in 1..110 { _ = shower(edit race, :red, [], pace: pace) }
+  for _ in 110..120 {
+    expect shower(edit race, :red, stones(1, :yellow), pace: pace) == []
+  }
+
   expect race.cabin(:red).load() == 70 and race.ledger.tally(:yellow, :red) == 0
-  expect shower(edit race, :red, stones(1, :yellow)) == []
+  expect shower(edit race, :red, stones(1, :yellow), pace: pace) == []
   expect race.ledger.tally(:yellow, :red) == 1
 }
 
@@ -170,12 +194,16 @@ test "no stone counts once either cabin has arrived" {
 }
 
 // A plain model of the rule, which keeps every stone that ever counted.
-data Model { counted: List<Hit> = [], delays: List<Delay> = [] }
+data Model { counted: List<Hit> = [], delays: List<Delay> = [], bump_ends: [Int; 4] = [0; 4] }
 
-fn Model.watch(edit self, before: [Cabin], race: Race, events: [Event]) {
+fn Model.watch(edit self, race: Race, events: [Event]) {
+  for event in events {
+    if event is :bumped(line, _) { @bump_ends[Int(line)] = race.tick + 120 }
+  }
+
   for victim in Line.all {
     respite_ends = @delays.last_where(it => it.victim == victim).map(it => it.tick + 300) else 0
-    is_standing = race.cabin(victim).x == before[Int(victim)].x
+    is_standing = race.tick < @bump_ends[Int(victim)]
     if race.tick <= respite_ends or is_standing or race.arrival_tick(victim) is not none {
       continue
     }
@@ -201,6 +229,7 @@ test "however four loaded cabins drive in a bunch, the delays are those of a pla
   layout: Layout,
   severity: Severity,
   seed: Int,
+  may_stop: Bool,
 ) {
   set_time_limit(10m)
   var course = Course()
@@ -213,10 +242,10 @@ test "however four loaded cabins drive in a bunch, the delays are those of a pla
   )
 
   while not race.is_over() {
-    fidget(edit controls, edit rng)
-    (before, known) = (copy race.cabins, model.delays.size)
+    fidget(edit controls, edit rng, may_stop: may_stop)
+    known = model.delays.size
     events = race.step(controls)
-    model.watch(before, race, events)
+    model.watch(race, events)
     expect events.filter(it => it is :delayed(_, _))
       == model.delays[known..].map(it => Event.delayed(it.giver, it.victim))
   }

@@ -15,12 +15,12 @@ pub spec fn is_racing(race: Race, line: Line) -> Bool {
 }
 
 // A stone counts for 60 ticks, while both cabins are racing. But it doesn't count on one that has
-// stood still in this tick, or whose last delay was given in the five seconds before it.
+// stood after a bump in this tick, or whose last delay was given in the five seconds before it.
 pub spec fn still_counts(before: Race, after: Race, hit: Hit) -> Bool {
   after.tick - hit.tick < 60
     and is_racing(after, hit.from)
     and is_racing(after, hit.onto)
-    and after.cabins[Int(hit.onto)].x > before.cabins[Int(hit.onto)].x
+    and not before.is_held_by_bump(Int(hit.onto))
     and has_had_respite(before.ledger.delays, hit.onto, after.tick)
 }
 
@@ -50,8 +50,9 @@ pub spec fn reports_delays(before: Race, after: Race, events: [Event]) -> Bool {
   }
 }
 
-// A racing cabin that isn't standing brakes by 18 or gains 7, toward the pace that it's asked for.
-// Only scraping and the 120 ticks of a delay hold it below that.
+// A racing cabin that isn't standing after a bump brakes by 18 or gains 7, toward the pace that
+// it's asked for, which for Stop is rest. Only scraping and the 120 ticks of a delay hold it below
+// that.
 pub spec fn is_slowed_fairly(
   before: Race,
   after: Race,
@@ -72,12 +73,14 @@ pub spec fn is_slowed_fairly(
 
   limit = if is_scraping { 125 } else if is_delayed { 170 } else { 580 }
   if was.x < before.course.finish() {
-    if now.x == was.x {
-      now.speed == 0
-    } else {
-      now.speed == min(controls.pace.speed, limit).clamp(was.speed - 18, was.speed + 7)
-        and now.x == was.x + now.speed
-    }
+    now.x == was.x + now.speed
+      and if before.is_held_by_bump(at) {
+        now.speed == 0
+      } else if controls.pace == :stop {
+        now.speed == max(was.speed - 18, 0)
+      } else {
+        now.speed == min(controls.pace.speed, limit).clamp(was.speed - 18, was.speed + 7)
+      }
   }
 }
 
@@ -95,10 +98,13 @@ spec fn counts_now(race: Race, hit: Hit) -> Bool {
   race.tick - hit.tick < 60
     and is_racing(race, hit.from)
     and is_racing(race, hit.onto)
-    and race.cabins[Int(hit.onto)].speed > 0
+    and not race.cabins[Int(hit.onto)].was_stalled
     and has_had_respite(race.ledger.delays, hit.onto, race.tick)
 }
 
-spec fn moves_if_it_has_speed(was: Cabin, now: Cabin, course: Course) -> Bool {
-  if now.x < course.finish() { (now.speed > 0) == (now.x > was.x) }
+spec fn notes_its_stall(before: Race, after: Race, at: Int) -> Bool {
+  require 0 <= at < before.cabins.size
+
+  now = after.cabins[at]
+  if now.x < before.course.finish() { now.was_stalled == before.is_held_by_bump(at) }
 }

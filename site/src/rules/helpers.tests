@@ -23,10 +23,11 @@ pub fn rocking(tick: Int) -> Lean {
 }
 
 // Drivers who each try something else about three times a second.
-pub fn fidget(edit controls: [Controls], edit rng: Rng) {
+pub fn fidget(edit controls: [Controls], edit rng: Rng, may_stop: Bool = false) {
+  paces = Pace.all.filter(pace => may_stop or pace != :stop)
   for edit held in controls {
     if rng.below(20) == 0 {
-      held = Controls { pace: Pace.all[rng.below(3)], lean: Lean.all[rng.below(3)] }
+      held = Controls { pace: paces[rng.below(paces.size)], lean: Lean.all[rng.below(3)] }
     }
   }
 }

@@ -1,4 +1,4 @@
-// How the rivals drive. They have the same two controls as the player, and nothing else.
+// How the rivals drive. They have the same two controls as the player, but never choose to stop.
 import ./cabin { Cabin, Controls, Pace }
 import ./course { Outlook }
 import ./hail { scatter }
@@ -29,6 +29,8 @@ table habits_of(line: Line) -> Habits {
 
 // The controls for every cabin. The red one drives itself if there's no player.
 pub fn field(race: Race, player: Controls?) -> List<Controls> {
+  claim every at, controls in result { controls.pace != :stop or (at == 0 and player == controls) }
+
   race.cabins.map(cabin => {
     if cabin.line == :red and player is some(controls) { controls } else { drive(race, cabin) }
   })

@@ -88,7 +88,7 @@ pub fn Race.step(edit self, controls: [Controls]) -> List<Event> {
   claim @tick == old @tick + 1 and identical(@course, old @course)
 
   // The rules about bumps are spelled out in bump_claims.stet.
-  claim every at in 0..@cabins.size { is_bumped_fairly(old self, self, at) }
+  claim every at, wanted in controls { is_bumped_fairly(old self, self, at, wanted) }
   claim every cabin in old @cabins { remembers_touches(old self, self, cabin) }
 
   // Those about falling stones are in hail_claims.stet.
@@ -140,7 +140,7 @@ pub fn Race.step(edit self, controls: [Controls]) -> List<Event> {
 
   @count_deliveries(events)
   prove showers(events, @tick) == caught_spills(@flights, @tick)
-  prove every at, was in old @cabins { moves_if_it_has_speed(was, @cabins[at], @course) }
+  prove every at in 0..@cabins.size { notes_its_stall(old self, self, at) }
   prove every hit: Hit { counts_now(self, hit) == still_counts(old self, self, hit) }
   prove every event in events { event is not :delayed(_, _) }
   prove places_fairly(old self, self)
@@ -150,7 +150,7 @@ pub fn Race.step(edit self, controls: [Controls]) -> List<Event> {
 
 fn Race.drive_all(edit self, controls: [Controls], edit events: List<Event>) {
   require controls.size == @cabins.size
-  claim every at in 0..@cabins.size { is_bumped_fairly(old self, self, at) }
+  claim every at, wanted in controls { is_bumped_fairly(old self, self, at, wanted) }
   claim every cabin in old @cabins { remembers_touches(old self, self, cabin) }
   claim every at, was in old @cabins {
     @cabins[at].heap == was.heap and 0 <= @cabins[at].x - was.x <= 10 * px
@@ -158,7 +158,7 @@ fn Race.drive_all(edit self, controls: [Controls], edit events: List<Event>) {
 
   claim every at, was in old @cabins { keeps_lingering(was, @cabins[at], controls[at], @course) }
   claim every at, was in old @cabins { @cabins[at].swing == was.swing }
-  claim every at, was in old @cabins { moves_if_it_has_speed(was, @cabins[at], @course) }
+  claim every at in 0..@cabins.size { notes_its_stall(old self, self, at) }
   claim @arrivals.size >= old @arrivals.size and @arrivals[..old @arrivals.size] == old @arrivals
   claim every arrival in @arrivals[old @arrivals.size..] { arrival.tick == @tick }
   claim every event in events {
@@ -168,12 +168,13 @@ fn Race.drive_all(edit self, controls: [Controls], edit events: List<Event>) {
   claim every at, wanted in controls { is_slowed_fairly(old self, self, at, wanted, @tick) }
 
   for at, wanted in controls {
-    invariant every done in 0..at { is_bumped_fairly(old self, self, done) }
+    invariant every done in 0..at { is_bumped_fairly(old self, self, done, controls[done]) }
     invariant every done in 0..at { remembers_touches(old self, self, (old @cabins)[done]) }
     invariant every done in 0..at {
       is_slowed_fairly(old self, self, done, controls[done], @tick)
     }
 
+    invariant every done in 0..at { notes_its_stall(old self, self, done) }
     invariant every next in at..@cabins.size { is_left_alone(old self, self, next) }
 
     @drive(at, wanted, edit events)
@@ -187,9 +188,10 @@ fn Race.drive(edit self, at: Int, controls: Controls, edit events: List<Event>) 
     @cabins[i].heap == before.heap and @cabins[i].x >= before.x
   }
 
-  claim is_bumped_fairly(old self, self, at)
+  claim is_bumped_fairly(old self, self, at, controls)
   claim remembers_touches(old self, self, (old @cabins)[at])
   claim is_slowed_fairly(old self, self, at, controls, @tick)
+  claim notes_its_stall(old self, self, at)
   claim every other in 0..@cabins.size { other == at or is_left_alone(old self, self, other) }
 
   line = @cabins[at].line
@@ -392,14 +394,14 @@ fn Race.judge_delays(edit self, edit events: List<Event>) {
   for delay in @ledger.judge(hits, @tick) { events.push(:delayed(delay.giver, delay.victim)) }
 }
 
-// A racing cabin has no speed only in the ticks that it stands after a bump.
+// A stop isn't a bump, so stones count on a cabin that's at rest by choice.
 fn Race.counts(self, hit: Hit) -> Bool {
   claim result == counts_now(self, hit)
 
   @tick - hit.tick < counting_ticks
     and @arrival_tick(hit.from) is none
     and @arrival_tick(hit.onto) is none
-    and @cabin(hit.onto).speed > 0
+    and not @cabin(hit.onto).was_stalled
     and not @ledger.spares(hit.onto, @tick)
 }
 

@@ -71,6 +71,7 @@ test "however they drive, every cabin hears of each obstacle once, and then arri
   layout: Layout,
   severity: Severity,
   seed: Int,
+  may_stop: Bool,
 ) {
   set_time_limit(5m)
   var course = Course()
@@ -78,7 +79,7 @@ test "however they drive, every cabin hears of each obstacle once, and then arri
   var race = Race(course), rng = random.new(seed), controls = [Controls {}; 4]
   var events = List<Event>()
   while not race.is_over() {
-    fidget(edit controls, edit rng)
+    fidget(edit controls, edit rng, may_stop: may_stop)
     events.append(race.step(controls))
   }
 
