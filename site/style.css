@@ -78,13 +78,13 @@ button.panel:hover {
   font-size: 20vmin;
 }
 
-/* There's a pair of pads under each thumb. */
+/* There are two pads under the left thumb, and three under the right. */
 .console {
-  --pads: 8.4rem;
+  --pad: 4rem;
   position: absolute;
   inset: auto 0.9rem 0.9rem;
   display: grid;
-  grid-template: "lean gauge pace" / var(--pads) minmax(0, 28rem) var(--pads);
+  grid-template: "lean gauge pace" / calc(2 * var(--pad) + 0.4rem) minmax(0, 28rem) calc(3 * var(--pad) + 0.8rem);
   justify-content: space-between;
   align-items: end;
   gap: 0.4rem;
@@ -97,11 +97,11 @@ button.panel:hover {
 }
 
 @media (max-height: 480px) {
-  .console { --pads: clamp(6rem, 17vw, 8.4rem); bottom: 0.6rem; }
+  .console { --pad: clamp(2.8rem, 8vw, 4rem); bottom: 0.6rem; }
 }
 
 @media (max-width: 640px) and (orientation: portrait) {
-  .console { grid-template: "gauge gauge" "lean pace" / 1fr 1fr; }
+  .console { grid-template: "gauge gauge" "lean pace" / 2fr 3fr; }
   .countdown { top: 55%; }
 }
 

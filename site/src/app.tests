@@ -146,6 +146,25 @@ test "on any phone, either way up, no panel can hide the player's heap" {
   }
 }
 
+test "on a phone, all five pads and the gauge are whole, and none overlaps another" {
+  set_time_limit(120s)
+  tab = open_game()
+  board(tab, position: 2)
+  for (width, height) in [(390, 800), (640, 360), (320, 568), (568, 320)] {
+    tab.resize(width, height)
+    expect text_of(tab, ".console button") == "Lean back|Lean forward|Stop|Linger|Hurry"
+    expect not tab.overflows_horizontally(css(".console .panel"))
+
+    // The slate's frame is seven pixels wide, and a finger needs 44.
+    parts = tab.bounding_boxes(css(".console button, .gauge"))
+    for part in parts {
+      expect part.x >= 7.0 and part.x + part.width <= F64(width - 7) and part.width >= 44.0
+      expect part.y >= 7.0 and part.y + part.height <= F64(height - 7)
+      expect parts.count(other => other.overlaps(part)) == 1
+    }
+  }
+}
+
 test "the sound stays off after a reload" {
   tab = open_game()
   tab.press("enter")

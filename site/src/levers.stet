@@ -1,4 +1,4 @@
-// The player's four levers, and the keys and fingers that are holding them.
+// The player's five levers, and the keys and fingers that are holding them.
 import ./rules/cabin { Controls }
 
 pub table Lever | label: Str {
@@ -6,6 +6,7 @@ pub table Lever | label: Str {
   forward       | "Lean forward"
   linger        | "Linger"
   hurry         | "Hurry"
+  stop          | "Stop"
 }
 
 // Keys go by their place, so that W, A, S and D are a cross on any keyboard.
@@ -14,6 +15,7 @@ pub table lever_for(key_code: Str) -> Lever? {
   "ArrowRight" or "KeyD" => :forward
   "ArrowDown" or "KeyS"  => :linger
   "ArrowUp" or "KeyW"    => :hurry
+  "Space"                => :stop
   else                   => none
 }
 
@@ -35,15 +37,22 @@ pub fn release(hand: Hand) { @holds.retain(it => it.hand != hand) }
 
 pub fn release_all() { @holds = [] }
 
+pub fn controls() -> Controls { controls_for(@holds) }
+
 // Someone who rocks quickly presses one key before letting go of the other, so the newer one wins.
-pub fn controls() -> Controls {
+fn controls_for(all_held: [Hold]) -> Controls {
+  // Stop overrides linger and hurry, even if they're newer, and only while it's held.
+  claim (result.pace == :stop) == any held in all_held { held.lever == :stop }
+
   var wanted = Controls {}
-  for held in @holds {
+  for held in all_held {
     match held.lever {
       :back => wanted.lean = :back
       :forward => wanted.lean = :forward
+      :linger | :hurry if wanted.pace == :stop => continue
       :linger => wanted.pace = :linger
       :hurry => wanted.pace = :hurry
+      :stop => wanted.pace = :stop
     }
   }
 

@@ -1,9 +1,16 @@
 import test_tabs { BrowserTab, css, wait }
-import ./helpers { board, load, load_up, open_game, rock, text_of }
+import ./helpers { board, load, load_up, open_game, rock, text_of, wait_for }
 
 with test_tabs
 
 fn held(tab: BrowserTab) -> Text { text_of(tab, ".console [aria-pressed=true]") }
+
+// Whether the player's mark on the route map moves in the next second.
+fn is_moving(tab: BrowserTab) -> Bool {
+  before = tab.attribute(css(".track .player"), "style")
+  wait(1s)
+  tab.attribute(css(".track .player"), "style") != before
+}
 
 test "lingering piles up hail, and rocking spills it" {
   set_time_limit(120s)
@@ -50,4 +57,43 @@ test "a pad is let go even if the mouse has slid off it" {
   expect held(tab) == "Hurry"
   tab.pointer_up()
   expect held(tab) == ""
+}
+
+test "Space stops the cabin, whether hurry was pressed before it or after" {
+  set_time_limit(120s)
+  tab = open_game()
+  board(tab)
+  wait(2s)
+  for key in each(["up", "space"], ["space", "up"]) { tab.key_down(key) }
+  wait(600ms)
+  expect held(tab) == "Stop|Hurry" and not is_moving(tab)
+  expect text_of(tab, ".clock, .dignity") == "0:03.6|Dignity intact"
+  tab.key_up("space")
+  expect held(tab) == "Hurry" and is_moving(tab)
+}
+
+test "on a phone, one finger holds Stop while another leans back" {
+  set_time_limit(120s)
+  (width, height) = each((390, 800), (640, 360))
+  tab = open_game()
+  tab.resize(width, height)
+  board(tab)
+  wait_for(tab, ".advice", "Too light. Linger here!")
+  tab.finger_down("Stop", 20.0, 20.0)
+  wait_for(tab, ".load", "100 stones")
+  tab.finger_down("Lean back", 20.0, 20.0, finger: 2)
+  expect held(tab) == "Lean back|Stop" and not is_moving(tab) and load(tab) < 100
+  tab.finger_up()
+  expect held(tab) == "Lean back" and is_moving(tab)
+}
+
+test "Space stops the cabin, and doesn't press the button that has the focus" {
+  tab = open_game()
+  board(tab)
+  tab.focus(each("Sound", "Pause"))
+  tab.key_down("space")
+  tab.key_repeat("space")
+  expect held(tab) == "Stop"
+  tab.key_up("space")
+  expect tab.attribute("Sound", "aria-pressed") == "true" and not tab.is_visible("Carry on")
 }

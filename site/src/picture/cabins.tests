@@ -90,6 +90,16 @@ test "a full roof shows all hundred stones" {
   expect_sag_to_match_heap(replay, :red)
 }
 
+test "a cabin that waits in a storm is drawn at rest, and sags as its roof fills" {
+  set_time_limit(5m)
+  var replay = Replay(:cruise)
+  replay.play_until(race => race.cabin(:red).x > race.course.legs[0].storm.from + 50 * px)
+  replay.hold(Controls { pace: :stop })
+  replay.play_until(race => race.tick == 900)
+  expect replay.race.cabin(:red).speed == 0 and replay.race.cabin(:red).load() == 100
+  expect_to_hang_from_cable(replay, :red)
+}
+
 fn showered_line(race: Race) -> Line? {
   race.cabins.first_where(cabin => {
     cabin.heap.count(it => it is :roof(from) and from != cabin.line) >= 3

@@ -29,10 +29,9 @@ pub fn Replay.new(pace: Pace, route: Route = :commute) -> Replay {
 
 fn keys_for(controls: Controls) -> List<Text> {
   var keys = List<Text>()
-  if controls.pace != :cruise {
-    keys.push(if controls.pace == :hurry { "up" } else { "down" })
-  }
-
+  if controls.pace == :linger { keys.push("down") }
+  if controls.pace == :hurry { keys.push("up") }
+  if controls.pace == :stop { keys.push("space") }
   if controls.lean != :upright {
     keys.push(if controls.lean == :back { "left" } else { "right" })
   }

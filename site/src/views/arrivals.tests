@@ -61,6 +61,26 @@ test "someone who only hurries comes last, and their time is kept" {
   expect tab.count(css("nav em")) == 1
 }
 
+test "there are no results while the player waits at the start, though every rival has arrived" {
+  set_time_limit(5m)
+  tab = open_game()
+  tab.resize(390, 440)
+  tab.press("enter")
+  tab.key_down("space")
+  wait(52s)
+  expect text_of(tab, ".clock, .dignity") == "0:50.0|Dignity intact"
+  marks = tab.bounding_boxes(css(".track i")).map(mark => mark.x + mark.width / 2.0)
+  track = tab.bounding_box(css(".track"))
+  expect marks[0].is_near(track.x, 0.1)
+  expect marks[1..].all(mark => mark.is_near(track.x + track.width, 0.1))
+  expect tab.count(css("dialog")) == 0
+
+  tab.key_up("space")
+  tab.key_down("up")
+  wait_for(tab, ".verdict", "Your dignity")
+  expect text_of(tab, "h2") == "4th into Central"
+}
+
 test "a slower time doesn't replace the best" {
   set_time_limit(120s)
   tab = open_game()

@@ -1,6 +1,7 @@
 div {
   display: grid;
-  grid-template-columns: 1fr 1fr;
+  grid-auto-flow: column;
+  grid-auto-columns: 1fr;
   gap: 0.4rem;
 }
 

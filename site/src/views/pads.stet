@@ -8,6 +8,7 @@ pub view Pads() {
     <Pad lever={:forward}><Icon name={icons.arrow_right}/></Pad>
   </div>
   <div class="pace-pads">
+    <Pad lever={:stop}><Icon name={icons.space}/></Pad>
     <Pad lever={:linger}><Icon name={icons.arrow_down}/></Pad>
     <Pad lever={:hurry}><Icon name={icons.arrow_up}/></Pad>
   </div>
