@@ -33,8 +33,18 @@ fn row_for(line: Line) -> Row {
   }
 }
 
+// Space may still be down from braking across the line, and mustn't press the first button.
+fn press(event: KeyEvent) {
+  if event.repeat and event.code == "Space" { event.prevent_default() }
+}
+
 pub view Arrivals() {
-  <dialog.AlertDialog class="panel arrivals" aria-label="Arrivals" on.close={game.show_menu()}>
+  <dialog.AlertDialog
+    class="panel arrivals"
+    aria-label="Arrivals"
+    on.close={game.show_menu()}
+    on.keydown={press(event)}
+  >
     <h2><Chalked text="{wording.ordinal(game.race.place(:red))} into {game.route.terminus}"/></h2>
     <p class="farewell">"“{script.farewell(game.race.place(:red))}”"</p>
     <Board/>

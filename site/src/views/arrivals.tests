@@ -81,6 +81,29 @@ test "there are no results while the player waits at the start, though every riv
   expect text_of(tab, "h2") == "4th into Central"
 }
 
+test "braking across the line with Space doesn't press a button in the results" {
+  set_time_limit(120s)
+  var race = Race(Route.commute.course(0))
+  while race.arrival_tick(:red) is none {
+    _ = race.step(pilot.field(race, Controls { pace: :hurry }))
+  }
+
+  // In the last frame before it arrives, the cabin is too near the line to stop short of it.
+  tab = open_game()
+  tab.resize(390, 440)
+  board(tab)
+  tab.key_down("up")
+  wait(200ms * ((race.tick - 1) / 12))
+  expect tab.count(css("dialog")) == 0
+  tab.key_down("space")
+  wait(1s)
+  tab.key_repeat("space")
+  tab.key_up("space")
+  expect text_of(tab, "h2") == "4th into Central"
+  tab.press("space")
+  expect tab.has_text(css(".route-map"), "Miraflores")
+}
+
 test "a slower time doesn't replace the best" {
   set_time_limit(120s)
   tab = open_game()
