@@ -36,8 +36,8 @@ header p {
 }
 
 .lessons {
-  display: flex;
-  flex-wrap: wrap;
+  display: grid;
+  grid-template-columns: repeat(4, minmax(0, 1fr));
   gap: 0.4rem 1.5rem;
   margin: 0;
   padding: 0;
@@ -51,7 +51,6 @@ header p {
 
 .lessons li {
   display: flex;
-  flex: 1 1 13rem;
   align-items: center;
   gap: 0.7rem;
   margin: 0;
@@ -59,7 +58,7 @@ header p {
 }
 
 kbd {
-  flex: 0 0 3.2rem;
+  flex: 0 0 3.6rem;
   padding: 0.3rem 0;
   border: 2px solid var(--dust);
   border-radius: var(--wobble);
@@ -90,8 +89,22 @@ nav button {
 nav strong { font-size: 1.15rem; }
 nav small { color: var(--yellow); font-size: 0.95em; }
 
+@media (max-width: 960px) {
+  .lessons { grid-template-columns: repeat(2, minmax(0, 1fr)); }
+}
+
 @media (max-width: 640px) {
   nav { grid-template-columns: repeat(2, minmax(0, 1fr)); }
+}
+
+@media (max-width: 480px) {
+  .departures {
+    padding-top: 1.5rem;
+    background: linear-gradient(transparent, var(--wiped) 1.5rem 50%, transparent);
+  }
+
+  .lessons { grid-template-columns: none; }
+  kbd { flex-basis: 3rem; padding-block: 0.15rem; font-size: 0.95rem; }
 }
 
 @media (max-width: 640px), (max-height: 480px) {
@@ -112,9 +125,9 @@ nav small { color: var(--yellow); font-size: 0.95em; }
     background: linear-gradient(transparent, var(--wiped) 0.6rem 50%, transparent);
   }
 
-  .lessons { column-gap: 0.7rem; }
-  .lessons li { flex-basis: 0; gap: 0.4rem; }
-  kbd { flex-basis: 2.4rem; font-size: 0.85rem; white-space: nowrap; }
+  .lessons { grid-template-columns: repeat(4, minmax(0, 1fr)); column-gap: 0.5rem; }
+  .lessons li { gap: 0.4rem; }
+  kbd { flex-basis: 2.6rem; font-size: 0.85rem; white-space: nowrap; }
   .rule { margin-block: 0.4rem 0.6rem; }
   nav { grid-template-columns: repeat(4, minmax(0, 1fr)); gap: 0.5rem; }
   nav button { gap: 0.1rem; padding: 0.4rem; }

@@ -22,6 +22,7 @@ pub view Menu() {
         <li>
           <kbd>"↑"</kbd><span><b>"Hurry"</b>" the rest of the way. Yours is the red cabin."</span>
         </li>
+        <li><kbd>"Space"</kbd><span><b>"Stop"</b>" anywhere. The clock keeps running."</span></li>
       </ul>
       <p class="rule">
         <b>"Delay"</b>
