@@ -24,9 +24,10 @@ fn arrowheads(replay: Replay, line: Line) -> List<Int> {
   })
 }
 
+// Any nearer, and the red cabin's own side could be taken for a barb.
 fn is_aiming(race: Race, side: Int) -> Bool {
   [only] = aim.aims(race) else return false
-  only.side == side and (race.cabin(only.target).x - race.cabin(:red).x).abs() > 40 * px
+  only.side == side and (race.cabin(only.target).x - race.cabin(:red).x).abs() > 55 * px
 }
 
 test "the rival that a tip would hit has the only ring, and an arrow that says which way to lean" {
@@ -56,9 +57,9 @@ fn marks_beside(replay: Replay, line: Line, side: Int) -> Int {
   upright.size + (if is_struck { 1 } else { 0 })
 }
 
-// No heap can be in front of the marks on this side of the rival.
+// The marks on this side of the rival would be on the canvas, and no heap can be in front of them.
 fn has_room_for_marks(race: Race, rival: Cabin, side: Int) -> Bool {
-  not race.cabins.any(it => {
+  5.0 < below_grip(race, rival.line, 0).x + F64(side * 143) < 995.0 and not race.cabins.any(it => {
     45 * px < side * (it.x - rival.x) < 190 * px and 0 < it.depth() - rival.depth() < 100 * px
   })
 }

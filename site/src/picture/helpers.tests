@@ -4,6 +4,7 @@ import test_tabs { BrowserTab, TestColor, css, wait }
 import ../helpers { board, load, open_game, text_of }
 import ../rules/aim
 import ../rules/cabin { Controls, Pace }
+import ../rules/lines { px }
 import ../rules/pilot
 import ../rules/race { Race }
 import ../rules/routes { Route }
@@ -61,9 +62,14 @@ pub fn Replay.play_until(edit self, suits: fn(Race) -> Bool) {
 // Keeps the player among the rivals, by driving as the demonstration does.
 pub fn autopilot(race: Race) -> Controls { pilot.drive(race, race.cabin(:red)) }
 
-// Drives as the demonstration does, but leans toward any ring.
+// Drives as the demonstration does, but loads enough hail for a ring, and leans toward any ring.
 pub fn marksman(race: Race) -> Controls {
-  controls = autopilot(race)
+  me = race.cabin(:red)
+  is_loading = race.course.legs.any(leg => {
+    leg.has_low_passage() and leg.storm.from - 70 * px <= me.x < leg.storm.to() and me.load() < 75
+  })
+
+  controls = if is_loading { Controls { pace: :linger } } else { autopilot(race) }
   side = aim.aims(race).first()?.side else return controls
   Controls { ..controls, lean: if side > 0 { :forward } else { :back } }
 }

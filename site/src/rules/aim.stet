@@ -5,6 +5,9 @@ import ./hail { Stone, average_spill, ground_depth }
 import ./lines { Line }
 import ./race { Race }
 
+// While the gauge asks for a least load, a ring needs this many stones more than that.
+const spare_stones = 20
+
 // `side` is 1 for a lean forward, and -1 for a lean back.
 pub data Aim { target: Line, side: Int }
 
@@ -22,7 +25,14 @@ pub fn aims(race: Race) -> List<Aim> {
   claim result.is_empty() or race.cabins[0].heap.size >= 8
   claim every found in result { is_fair_game(race, found.target) }
 
-  if race.cabin(:red).load() < stones_to_delay { return [] }
+  // A ring never tempts the player to spill hail that the next crossing needs.
+  spec asked_for = race.course.outlook(race.cabins[0])?.loads.least else 0
+  claim result.is_empty() or asked_for == 0 or race.cabins[0].heap.size >= asked_for + 20
+
+  player = race.cabin(:red)
+  least = race.course.outlook(player)?.loads.least else 0
+  needed = if least > 0 { least + spare_stones } else { stones_to_delay }
+  if player.load() < needed { return [] }
   [1, -1].filter_map(side => target_on(race, side).map(target => Aim { target, side }))
 }
 

@@ -1,9 +1,11 @@
+import ./advice { describe }
 import ./announcer { Announcer }
 import ./cabin { Controls, Pace }
 import ./course { Course }
 import ./helpers { loaded, passing }
 import ./lines { px }
 import ./race { Event, add_stone, staged }
+import ./routes { Route }
 import ./swing { Lean }
 
 // Here the cables are in the same order as at the station, and the sky is open for a long way.
@@ -59,6 +61,40 @@ test "a good tip on the way to the finish wins a place" {
 expect aims(chase(90, 99)) == [at_yellow] and aims(chase(90, 100)) == []
 expect aims(chase(50, 30)) == [] and aims(chase(50, 59, ahead: 120)) == []
 expect aims(chase(8, 17)) == [at_yellow] and aims(chase(7, 17)) == []
+
+// Red is at `x`, and yellow is where a forward tip would land.
+fn chase_on(course: Course, x: Int, load: Int) -> Race {
+  among(
+    [passing(:red, x * px, load, :cruise), passing(:yellow, (x + 80) * px, load + 10, :cruise)],
+    course: course,
+  )
+}
+
+fn gauge(race: Race) -> Text? { describe(try race.course.outlook(race.cabin(:red))?.loads) }
+
+test "while the gauge asks for a least load, a ring takes twenty stones more than that" {
+  var needle = Course()
+  needle.add(:needle(:laundry), 0)
+  for (course, x, words, needed) in [
+    (Route.commute.course(0), 100, "at least 50", 70),
+    (needle, 100, "50 to 72", 70),
+    (Route.commute.course(0), 1400, "at most 44", 8),
+  ] {
+    expect gauge(chase_on(course, x, needed)) == words
+    expect aims(chase_on(course, x, needed)) == [at_yellow]
+    expect aims(chase_on(course, x, needed - 1)) == []
+  }
+}
+
+test "a tip with no ring still delays a rival" {
+  var race = chase_on(Route.commute.course(0), -200, 60)
+  for _ in 0..60 {
+    expect aims(race) == []
+    _ = race.step([Controls { lean: :forward }, Controls {}, Controls {}, Controls {}])
+  }
+
+  expect race.ledger.slowing(:yellow, race.tick)?.giver == :red
+}
 
 test "each lean has its own ring" {
   race = among([cruising(:red, 0, 50), cruising(:yellow, 80, 59), cruising(:blue, -80, 55)])
