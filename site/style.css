@@ -138,6 +138,12 @@ dialog .row button {
   dialog.arrivals table :is(th, td) { padding: 0.25rem 0.3rem; white-space: normal; }
 }
 
+/* On a phone held sideways, the rows close up, so that the results don't scroll. */
+@media (max-height: 480px) {
+  dialog.arrivals { max-height: calc(100dvh - 1rem); }
+  dialog.arrivals table :is(th, td) { height: auto; padding-block: 0.15rem; }
+}
+
 @media (max-width: 370px) {
   dialog.arrivals table :is(th, td) { padding-inline: 0.15rem; font-size: 0.78rem; }
 }

@@ -1,4 +1,4 @@
-import test_tabs { BrowserTab, css, wait }
+import test_tabs { BrowserTab, becomes_true, css, wait }
 import ../helpers { board, open_game, text_of, wait_for }
 import ../rules/cabin { Controls }
 import ../rules/pilot
@@ -148,5 +148,31 @@ test "on a phone either way up, the results show every column without sideways s
     for cell in tab.bounding_boxes(css("th, td")) {
       expect cell.x > panel.x and cell.x + cell.width < panel.x + panel.width
     }
+  }
+}
+
+test "on a phone held sideways, the results open whole, with nothing to scroll" {
+  set_time_limit(5m)
+  tab = open_game()
+  tab.resize(640, 360)
+  tab.store(:local, "records", `{"best_ticks":{"commute":1830,"gran_poder":5400}}`)
+
+  // Gran Poder's results have the longest button, and the longest words for dignity.
+  board(tab, position: each(1, 3))
+  tab.key_down("up")
+  expect becomes_true(3m, () => tab.count(css("dialog")) == 1)
+  wait(400ms)
+  expect tab.count(css("dialog tr")) == 5 and tab.count(css("dialog button")) == 3
+  panel = tab.bounding_box(css("dialog"))
+  expect panel.y >= 0.0 and panel.y + panel.height <= 360.0
+  for part in tab.bounding_boxes(css("dialog :is(h2, p, th, td, button)")) {
+    expect part.x > panel.x and part.x + part.width < panel.x + panel.width
+    expect part.y > panel.y and part.y + part.height < panel.y + panel.height
+  }
+
+  heading = tab.bounding_box(css("h2"))
+  for distance in [-200.0, 200.0] {
+    tab.scroll_by(css("h2"), 0.0, distance)
+    expect tab.bounding_box(css("h2")) == heading
   }
 }
