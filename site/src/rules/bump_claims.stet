@@ -10,11 +10,9 @@ pub spec fn Race.is_running_into_something(self, cabin: Cabin) -> Bool {
   }
 }
 
-// The cabin at `at` spends the coming tick standing after a bump.
-pub spec fn Race.is_held_by_bump(self, at: Int) -> Bool {
-  require 0 <= at < @cabins.size
-
-  @cabins[at].stall > 0 or @is_running_into_something(@cabins[at])
+// The cabin spent this tick standing, after a bump in this tick or an earlier one.
+pub spec fn is_held_by_bump(was: Cabin, now: Cabin) -> Bool {
+  was.stall > 0 or now.bumps > was.bumps
 }
 
 // The cabin at `at` is bumped if it runs into something, and not otherwise. That stops it for

@@ -20,7 +20,7 @@ pub spec fn still_counts(before: Race, after: Race, hit: Hit) -> Bool {
   after.tick - hit.tick < 60
     and is_racing(after, hit.from)
     and is_racing(after, hit.onto)
-    and not before.is_held_by_bump(Int(hit.onto))
+    and not is_held_by_bump(before.cabins[Int(hit.onto)], after.cabins[Int(hit.onto)])
     and has_had_respite(before.ledger.delays, hit.onto, after.tick)
 }
 
@@ -74,7 +74,7 @@ pub spec fn is_slowed_fairly(
   limit = if is_scraping { 125 } else if is_delayed { 170 } else { 580 }
   if was.x < before.course.finish() {
     now.x == was.x + now.speed
-      and if before.is_held_by_bump(at) {
+      and if is_held_by_bump(was, now) {
         now.speed == 0
       } else if controls.pace == :stop {
         now.speed == max(was.speed - 18, 0)
@@ -102,9 +102,6 @@ spec fn counts_now(race: Race, hit: Hit) -> Bool {
     and has_had_respite(race.ledger.delays, hit.onto, race.tick)
 }
 
-spec fn notes_its_stall(before: Race, after: Race, at: Int) -> Bool {
-  require 0 <= at < before.cabins.size
-
-  now = after.cabins[at]
-  if now.x < before.course.finish() { now.was_stalled == before.is_held_by_bump(at) }
+spec fn notes_its_stall(was: Cabin, now: Cabin, course: Course) -> Bool {
+  if now.x < course.finish() { now.was_stalled == is_held_by_bump(was, now) }
 }

@@ -2,7 +2,8 @@
 part of race
 
 // Plays a tick for each item of `plan`, except that the cabin at `at` stays upright, and lingers
-// until it's out of the leg's storm. From then on, it's heavy enough for the low passage.
+// until it's out of the leg's storm, apart from any stops in the plan. From then on, it's heavy
+// enough for the low passage.
 pub fn Race.linger_through(edit self, leg: Leg, at: Int, plan: [[Controls; 4]]) {
   proved require @course.legs.has(leg) and leg.has_low_passage() and 0 <= at < @cabins.size
   proved require @cabins[at].x < leg.storm.from and @cabins[at].is_lingering()
@@ -27,7 +28,7 @@ pub fn Race.linger_through(edit self, leg: Leg, at: Int, plan: [[Controls; 4]]) 
 
     var controls = rivals
     controls[at].lean = :upright
-    if @cabins[at].x < leg.storm.to() { controls[at].pace = :linger }
+    if @cabins[at].x < leg.storm.to() and controls[at].pace != :stop { controls[at].pace = :linger }
     spec before = self
     _ = @step(controls)
     prove if before.cabins[at].x < leg.storm.to() {
@@ -51,7 +52,7 @@ pub spec fn Race.share_in_hand(self, at: Int) -> Int {
 }
 
 // What a tick promises the cabin at `at`. If it stays upright it spills nothing, and then each beat
-// that it spends loading adds to its share. If it goes on lingering it doesn't speed up.
+// that it spends loading adds to its share. If it lingers or stops, it stays that slow.
 pub spec fn rewards_patience(before: Race, after: Race, at: Int, controls: Controls) -> Bool {
   require 0 <= at < before.cabins.size
 
@@ -69,7 +70,7 @@ pub spec fn rewards_patience(before: Race, after: Race, at: Int, controls: Contr
 }
 
 pub spec fn keeps_lingering(was: Cabin, now: Cabin, controls: Controls, course: Course) -> Bool {
-  if was.is_lingering() and controls.pace == :linger and was.x < course.finish() {
+  if was.is_lingering() and controls.pace is :linger | :stop and was.x < course.finish() {
     now.is_lingering() and now.x <= was.x + Pace.linger.speed
   }
 }

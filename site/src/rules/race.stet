@@ -140,7 +140,7 @@ pub fn Race.step(edit self, controls: [Controls]) -> List<Event> {
 
   @count_deliveries(events)
   prove showers(events, @tick) == caught_spills(@flights, @tick)
-  prove every at in 0..@cabins.size { notes_its_stall(old self, self, at) }
+  prove every at, was in old @cabins { notes_its_stall(was, @cabins[at], @course) }
   prove every hit: Hit { counts_now(self, hit) == still_counts(old self, self, hit) }
   prove every event in events { event is not :delayed(_, _) }
   prove places_fairly(old self, self)
@@ -158,7 +158,7 @@ fn Race.drive_all(edit self, controls: [Controls], edit events: List<Event>) {
 
   claim every at, was in old @cabins { keeps_lingering(was, @cabins[at], controls[at], @course) }
   claim every at, was in old @cabins { @cabins[at].swing == was.swing }
-  claim every at in 0..@cabins.size { notes_its_stall(old self, self, at) }
+  claim every at, was in old @cabins { notes_its_stall(was, @cabins[at], @course) }
   claim @arrivals.size >= old @arrivals.size and @arrivals[..old @arrivals.size] == old @arrivals
   claim every arrival in @arrivals[old @arrivals.size..] { arrival.tick == @tick }
   claim every event in events {
@@ -174,7 +174,6 @@ fn Race.drive_all(edit self, controls: [Controls], edit events: List<Event>) {
       is_slowed_fairly(old self, self, done, controls[done], @tick)
     }
 
-    invariant every done in 0..at { notes_its_stall(old self, self, done) }
     invariant every next in at..@cabins.size { is_left_alone(old self, self, next) }
 
     @drive(at, wanted, edit events)
@@ -191,7 +190,6 @@ fn Race.drive(edit self, at: Int, controls: Controls, edit events: List<Event>) 
   claim is_bumped_fairly(old self, self, at, controls)
   claim remembers_touches(old self, self, (old @cabins)[at])
   claim is_slowed_fairly(old self, self, at, controls, @tick)
-  claim notes_its_stall(old self, self, at)
   claim every other in 0..@cabins.size { other == at or is_left_alone(old self, self, other) }
 
   line = @cabins[at].line

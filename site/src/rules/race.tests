@@ -245,6 +245,19 @@ test "a sheltered cabin gets just one stone a beat, and only before a low passag
   expect load_under_rivals(:dash(:tank), 0, :red) < 60
 }
 
+test "a cabin that waits in the thick fills its roof, even under rivals who stay overhead" {
+  course = Route.commute.course(0)
+  x = course.legs[0].storm.from + 50 * px
+  var race = Race { course, cabins: Line.all.map(line => Cabin(line, x)) }
+  for tick in 0..capacity * 8 {
+    var controls = [Controls { pace: :stop, lean: rocking(tick) }; 4]
+    controls[0].lean = :upright
+    _ = race.step(controls)
+  }
+
+  expect race.cabin(:red).load() == 100 and race.cabin(:red).x == x
+}
+
 test "a cabin that rocks under an open sky gets only the hail that falls" {
   var race = alone_in_a_storm(), fallen = 0
   for tick in 0..360 {
