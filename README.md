@@ -54,7 +54,7 @@ The proofs cover every course that can be built, and any controls for any cabin.
 - Only tested: that rocking does spill a heap, and from which edge of the roof, that falling stones are drawn where they are and keep their color, and that the events are announced and counted.
 
 **There's enough hail before each low passage.**
-- Proved: each low passage has a storm before it, with no tank, band or match in between. A cabin that enters the thick of it steady and at lingering speed, lingers all through it and doesn't lean, is heavy enough to miss the crossing, whatever the rivals do. If a tank stands under that crossing, the same cabin may be too heavy for it. An empty cabin clears every tank, band and match.
+- Proved: each low passage has a storm before it, with no tank, band or match in between. A cabin that enters the thick of it steady and at lingering speed, lingers or stops all through it and doesn't lean, is heavy enough to miss the crossing, whatever the rivals do. If a tank stands under that crossing, the same cabin may be too heavy for it. An empty cabin clears every tank, band and match.
 - Proved: some load is always worked out as safe for what's ahead, and a cabin that carries such a load is touching nothing.
 - Only tested: that a cabin is steady (within about four degrees of upright) half a second after you stop rocking, that the cloud is shaded where the storm is thick, and that the gauge shows the safe loads.
 - Only tested, on generated legs: that there's still enough hail under a rival if you arrive at full speed and brake in the thick. And with no rival near, that doing as the gauge says, and lingering while you rock, gets you through without a bump. That includes passing between a crossing and a tank, and shedding a full roof in time.
@@ -65,8 +65,13 @@ The proofs cover every course that can be built, and any controls for any cabin.
 - It doesn't foresee what a rival tips on you later, so a spill at the last moment can still sink you into something.
 
 **A bump costs only time and a little dignity.**
-- Proved, of every tick: a cabin is bumped exactly when it starts the tick touching an obstacle that hasn't bumped it before. That stops it for two seconds and adds one to its count, and takes no hail and no ground from anyone. Otherwise, a cabin that's still racing either moves forward or gets nearer the end of that stop, and it has arrived once it reaches the finish.
+- Proved, of every tick: a cabin is bumped exactly when it starts the tick touching an obstacle that hasn't bumped it before. That stops it for two seconds and adds one to its count, and takes no hail and no ground from anyone. Otherwise, a cabin that's still racing either gets nearer the end of those two seconds or, unless its driver is holding Stop, moves forward, and it has arrived once it reaches the finish.
 - Only tested: that each bump is reported once, and that each kind of obstacle, and every one on Match Day, is drawn about as wide and as high as it bumps. Over each cabin's length, a crossing comes within eight pixels of that height, and anything else within twenty.
+
+**A stop isn't a bump, and ends when you let go.**
+- Proved, of every tick: a racing cabin whose driver holds Stop brakes at the usual rate, and once at rest stays where it is. Without Stop, it moves in that very tick, unless it's standing after a bump. Stop never adds to its bumps, and a bump's two seconds run out regardless. What's proved here about hail, bumps and delays covers a cabin at rest too.
+- Proved: the held keys and pads ask for a stop just when one of them is Stop, and no rival ever asks for one.
+- Only tested: that Space and the pad hold Stop, that the pad lights up, and that waiting in a storm fills the roof. That a race with no stop is the same as before is tested by three recorded races.
 
 **A cabin is delayed just when eight stones that count have fallen on it from one roof.**
 - Proved, of every tick: the stones that count are just the spills that a roof really caught in the last 60 ticks, less those that the rules above leave out. A cabin is given a delay exactly when eight of them came from one cabin. It goes on record against that cabin, or the first of them in a tie, and is reported as an event.
@@ -74,17 +79,17 @@ The proofs cover every course that can be built, and any controls for any cabin.
 - Only tested: that the results show those counts, the announcements, and the signs and tally marks.
 
 **A delay costs only time.**
-- Proved, of every tick: a racing cabin that isn't standing brakes or speeds up at the usual rates toward the pace that it's asked for. Only scraping, or the 120 ticks of a delay, hold it below that. Giving a delay changes nothing but the record of delays.
+- Proved, of every tick: a racing cabin that isn't standing after a bump brakes or speeds up at the usual rates toward the pace that it's asked for. Only scraping, or the 120 ticks of a delay, hold it below that. Giving a delay changes nothing but the record of delays.
 - All that's proved above about heaps, bumps and ground covers a delayed cabin too, so one that lingers still gets enough hail. Going slower does keep it longer under a cloud, or under a rival.
 
 **The ring is an estimate.**
-- Proved: there's none unless you have eight stones, or on a rival that's full, standing or delayed, or once either of you has arrived.
-- Only tested: that it picks the rival that an average stone would hit, that there's none for a stone that would land during a respite, and that it's drawn there without hiding a heap.
+- Proved: there's none unless you have eight stones, or on a rival that's full, standing or delayed, or once either of you has arrived. While a least load is worked out for what's ahead, there's none unless you have 20 stones more than that.
+- Only tested: that there is one with just those 20, that it picks the rival that an average stone would hit, that there's none for a stone that would land during a respite, and that it's drawn there without hiding a heap.
 
 **Places go by who's ahead.**
 - Proved, of every tick: a place or a time never changes once it's given, and of the cabins that cross the line together, the one that's furthest past it comes first.
 
-It's also proved that a key that drives never pauses or restarts the race, and that a time is judged a new best just when it beats a saved one. The rest of the controls, the rivals, the announcements, the bare slate behind the words at the top, the room around the guide's words, the districts and altitudes, the menu's fit, what the results say and the saving of times are only tested. No test listens to the sound.
+It's also proved that a key that drives never pauses or restarts the race, and that a time is judged a new best just when it beats a saved one. The rest of the controls, the rivals, the announcements, the bare slate behind the words at the top, the room around the guide's words, the districts and altitudes, the fit of the menu, the pads and the results, what the results say and the saving of times are only tested. No test listens to the sound.
 
 ## Choices that the brief left open
 
@@ -98,16 +103,17 @@ It's also proved that a key that drives never pauses or restarts the race, and t
 - A cabin counts as an upright box, from its floor up to where it grips the cable. All of that has to pass under a crossing, so one that's too high bumps when its nose reaches the pole.
 - After a bump, a cabin stands for two seconds, and then scrapes along until it's past or at a safe height.
 - The driving keys go by their place on the keyboard, and P and R by their letter. Where one key is both, as R is in Colemak, it drives.
+- During a race, Space only stops the cabin, so it takes Enter to press Sound or Pause. If Space is still down as you cross the line, it presses nothing in the results.
 - Your first time on a fixed route is "the time to beat". Only a faster one is "your best time yet".
 - A dead heat goes to red, then yellow, green and blue.
-- Each lean has its own ring, so there can be two. A ring goes by whether the stone would count when it lands, so it comes back just before a respite ends. A rival on which it wouldn't count still shelters one below.
+- Each lean has its own ring, so there can be two. A ring goes by whether the stone would count when it lands, so it comes back just before a respite ends. A rival on which it wouldn't count still shelters one below. Since a roof holds 100, there's no ring at all before a crossing that takes more than 80.
 - A tally is wiped when its cabin is bumped or delayed, or when either cabin arrives. Every heap is drawn in front of the rings, tallies and signs, so in a bunch one may cover part of them.
 - Your bump's announcement has four seconds to be read. A delay in that time is announced afterward, as is the second of two in one tick. Delays between rivals aren't announced.
 - Where they'd cover the guide's "over" or "under", a bump's noise moves up and a sign is let down on its strings.
 - A rival that's off the screen is marked at that edge, in its color. The mark points at the height at which its roof would come into view.
 - About the first 30% of every route is El Alto and the last 30% is the center, with the brick hillsides between. Every route drops from 4,100 meters to 3,600, and each pylon gives its altitude.
 - You start at the back. The four cables change places at each pylon, so everyone has a turn on top.
-- Rivals have your controls and your top speed. They ease off when they're far ahead of you, and concentrate when they're behind.
+- Rivals have your controls, but for Stop, and your top speed. They ease off when they're far ahead of you, and concentrate when they're behind.
 
 ## The code
 
