@@ -40,56 +40,68 @@ It's written in Stet, whose pages are experimental, and has only been tried in C
 
 ## The rules that it keeps
 
-The proofs cover every course that can be built, and any controls for any cabin. They're about calls that return, and don't show that the code never panics. They stop at the rules: what's on the canvas is only tested, by reading pixels from some frames of the fixed routes. The player's cabin and heap, and the marks at the edges, are read on a phone either way up and on larger screens, and the rest only at a desktop's size.
+The proofs cover every course that can be built, and any controls for any cabin. A tick is one step of the race, and there are 60 in a second. The proofs leave out three things:
+- They don't show that the code never panics or hangs.
+- They stop at the rules. That your keys and pads reach your cabin, and that the page shows what the rules worked out, are only tested. The canvas is tested by reading pixels from some frames of the fixed routes. Your cabin and heap, and the marks at the edges, are read on a phone either way up and on larger screens, and the rest only at a desktop's size.
+- Where they speak of a safe load or a least load, they mean the one that's worked out for the gauge. It's proved safe for the place where your cabin is now. That the gauge gives the right loads ahead of time, for the obstacle that comes next, is only tested.
 
 **The sag matches the visible heap.**
-- Proved: a cabin hangs below its empty cable by the same distance for each stone on its roof, and its heap is laid out with one dot for each of those stones.
-- Only tested: that the dots of one heap don't hide each other, that heaps in a bunch are edged in their cabins' colors, and that each of the four cabins is drawn with those dots, sagging by that much, on a cable that passes through its grip.
+- Proved: each stone on a roof lowers its cabin by the same distance, and the heap is laid out with one dot for each stone.
+- Only tested: that each of the four cabins is drawn with those dots and that sag, on a cable that passes through its grip. Also that the dots of one heap don't hide each other, and that heaps in a bunch are edged in their cabins' colors.
 
 **Spilled hail really falls, and weighs on whatever catches it.**
-- Proved, of every tick: each stone that has left a cloud is counted on a roof, in the air or on the ground. A stone that's rocked off a roof goes into the air. Each stone in the air goes down, and stops only at a roof, a tank, the band, the pitch or the street. If it goes from above a roof with room to straight below it, then it's caught, by that roof or by another in its way. But a cabin never catches its own spill. None falls through a tank, the band or the pitch.
-- Proved, of every tick: a spill that lands on another cabin is reported as an event. One that a tank, the band or the pitch stops is reported just when it came from above, and no other such landing is. For that, each stone is proved to remember the last top that it passed over. Its whole flight, and where that top is drawn, are only tested.
-- Proved, of every tick: a heap is as large as it was, less what it spilled, plus what it caught. The one exception is a stone that the wind blows in, as described below, and never onto a cabin that's tilted or spilling.
-- Proved of the one function that lands a stone, but not of a whole tick: if it reaches two roofs at once, the higher one catches it.
-- Only tested: that rocking does spill a heap, and from which edge of the roof, that falling stones are drawn where they are and keep their color, and that the events are announced and counted.
+- Proved: no stone is lost. Each one that has left a cloud is on a roof, in the air or on the ground, and one that's rocked off a roof goes into the air.
+- Proved: a stone in the air goes down in every tick, and stops only at a roof, a tank, the band, the pitch or the street. It never falls through a tank, the band, the pitch or a roof that has room, except that a cabin never catches its own spill.
+- Proved: a heap changes only by what it spills and what it catches. The one exception is a stone that the wind blows in, as described below, and never onto a cabin that's tilted or spilling.
+- Proved: the race reports every spill that lands on another cabin. It reports one that stops at a tank, the band or the pitch just when that stone came from above, going by the last top that it passed over. That this is right over a stone's whole flight, and where that top is drawn, are only tested.
+- Proved of the code that lands one stone, but not of a whole tick: if a stone reaches two roofs at once, the higher one catches it.
+- Only tested: that rocking does spill a heap, and from which edge of the roof, that falling stones are drawn where they are and keep their color, and that the reported spills are announced and counted.
 
 **There's enough hail before each low passage.**
-- Proved: each low passage has a storm before it, with no tank, band or match in between. A cabin that enters the thick of it steady and at lingering speed, lingers or stops all through it and doesn't lean, is heavy enough to miss the crossing, whatever the rivals do. If a tank stands under that crossing, the same cabin may be too heavy for it. An empty cabin clears every tank, band and match.
-- Proved: some load is always worked out as safe for what's ahead, and a cabin that carries such a load is touching nothing.
-- Only tested: that a cabin is steady (within about four degrees of upright) half a second after you stop rocking, that the cloud is shaded where the storm is thick, and that the gauge shows the safe loads.
-- Only tested, on generated legs: that there's still enough hail under a rival if you arrive at full speed and brake in the thick. And with no rival near, that doing as the gauge says, and lingering while you rock, gets you through without a bump. That includes passing between a crossing and a tank, and shedding a full roof in time.
+- Proved: each crossing has a storm before it, with no tank, band or match in between.
+- Proved: you'll be heavy enough to miss the crossing, whatever the rivals do, if you enter the thick of that storm steady and at lingering speed, linger or stop all through it, and don't lean until you're past the crossing. But if a tank stands under the crossing, you may then be too heavy for the tank.
+- Proved: some load is always safe, and an empty cabin clears every tank, band and match.
+- Only tested: that a cabin is steady (within about four degrees of upright) half a second after you stop rocking, and that the cloud is shaded where the storm is thick.
+- Only tested, on generated courses: that there's still enough hail under a rival if you arrive at full speed and brake in the thick.
 
 **The gauge's advice can be followed.**
-- Proved: it says to hurry just when your load is safe, and to rock just when you're too heavy. Once it says to linger and rock, it doesn't go back to plain rocking on the next tick, however much you've slowed, unless you've reached the obstacle.
-- Only tested, on generated legs: with no rival near, a player who does as it says, up to a quarter of a second late, never hits a tank, band or match that stands by itself. Whether there's time to shed without lingering is only tested too.
-- It doesn't foresee what a rival tips on you later, so a spill at the last moment can still sink you into something.
+- Proved: it says to hurry just when your load is safe, and to rock just when you're too heavy. Slowing down doesn't turn "Linger and rock!" back into plain rocking before you reach the obstacle.
+- Only tested, on generated courses with no rival near: if you do as it says at once, and linger while you rock, you get through without a bump. That includes passing between a crossing and a tank, and shedding a full roof in time.
+- Only tested, in the same way: if you do as it says up to a quarter of a second late, you never hit a tank, band or match that stands by itself. Whether there's time to shed without lingering is only tested too.
+- It can fail you. Where a tank stands under a crossing, a quarter of a second is enough to rock off too much and hit the crossing. Nor does it foresee what a rival tips on you, so a spill at the last moment can still sink you into something.
 
 **A bump costs only time and a little dignity.**
-- Proved, of every tick: a cabin is bumped exactly when it starts the tick touching an obstacle that hasn't bumped it before. That stops it for two seconds and adds one to its count, and takes no hail and no ground from anyone. Otherwise, a cabin that's still racing either gets nearer the end of those two seconds or, unless its driver is holding Stop, moves forward, and it has arrived once it reaches the finish.
+- Proved: a cabin is bumped exactly when it starts a tick touching an obstacle that hasn't bumped it before. That stops it for two seconds and adds one to its bumps. It takes no hail from anyone, and moves nobody back.
+- Proved: at all other times, a racing cabin moves forward unless its driver is holding Stop, and it has arrived once it reaches the finish.
 - Only tested: that each bump is reported once, and that each kind of obstacle, and every one on Match Day, is drawn about as wide and as high as it bumps. Over each cabin's length, a crossing comes within eight pixels of that height, and anything else within twenty.
 
 **A stop isn't a bump, and ends when you let go.**
-- Proved, of every tick: a racing cabin whose driver holds Stop brakes at the usual rate, and once at rest stays where it is. Without Stop, it moves in that very tick, unless it's standing after a bump. Stop never adds to its bumps, and a bump's two seconds run out regardless. What's proved here about hail, bumps and delays covers a cabin at rest too.
-- Proved: the held keys and pads ask for a stop just when one of them is Stop, and no rival ever asks for one.
-- Only tested: that Space and the pad hold Stop, that the pad lights up, and that waiting in a storm fills the roof. That a race with no stop is the same as before is tested by three recorded races.
+- Proved: while a racing cabin is told to stop, it brakes at the usual rate and then stays where it is. It moves in the first tick that it isn't told to, unless it's standing after a bump.
+- Proved: stopping isn't counted as a bump, and a bump's two seconds run out regardless. The rules about hail, bumps and delays cover a cabin at rest too, so it's still bumped if it rises or sinks into something.
+- Proved: Stop overrides linger and hurry, and no rival ever asks for a stop.
+- Only tested: that pressing Space or the pad starts a stop and letting go ends it, that the pad lights up, and that waiting in a storm fills the roof. Three recorded races test that a race with no stop plays as it did before there were stops.
+- At present a pause ends a stop too, even if Space is still down (see REVIEWS.md).
 
-**A cabin is delayed just when eight stones that count have fallen on it from one roof.**
-- Proved, of every tick: the stones that count are just the spills that a roof really caught in the last 60 ticks, less those that the rules above leave out. A cabin is given a delay exactly when eight of them came from one cabin. It goes on record against that cabin, or the first of them in a tie, and is reported as an event.
-- Proved: two delays of one cabin are always more than five seconds apart, so it gets its three seconds of respite. The record never loses a delay or holds one twice, and the four drivers' counts add up to it.
+**Eight stones from one roof within a second delay a cabin.**
+- Proved: the stones that count are just the spills that a roof really caught in the last second, less those that "Delays" leaves out above. A bump wipes the count against the bumped cabin.
+- Proved: a cabin is delayed exactly when eight of those stones came from one cabin. The race reports the delay and credits it to that cabin, or in a tie to the first of red, yellow, green and blue.
+- Proved: two delays of one cabin are always more than five seconds apart, so it gets its three seconds of respite. No delay is forgotten or counted twice, and the four drivers' counts add up to all the delays.
 - Only tested: that the results show those counts, the announcements, and the signs and tally marks.
 
 **A delay costs only time.**
-- Proved, of every tick: a racing cabin that isn't standing after a bump brakes or speeds up at the usual rates toward the pace that it's asked for. Only scraping, or the 120 ticks of a delay, hold it below that. Giving a delay changes nothing but the record of delays.
-- All that's proved above about heaps, bumps and ground covers a delayed cabin too, so one that lingers still gets enough hail. Going slower does keep it longer under a cloud, or under a rival.
+- Proved: unless it's standing after a bump, a racing cabin brakes or speeds up at the usual rates toward the pace that it's asked for. Only scraping, or the two seconds of a delay, hold it below that. A delay takes no hail, ground or dignity from anyone.
+- The rules about hail and bumps cover a delayed cabin too, so one that lingers still gets enough hail. Going slower does keep it longer under a cloud, or under a rival.
 
 **The ring is an estimate.**
-- Proved: there's none unless you have eight stones, or on a rival that's full, standing or delayed, or once either of you has arrived. While a least load is worked out for what's ahead, there's none unless you have 20 stones more than that.
-- Only tested: that there is one with just those 20, that it picks the rival that an average stone would hit, that there's none for a stone that would land during a respite, and that it's drawn there without hiding a heap.
+- Proved: there's no ring unless you carry eight stones, and 20 more than any least load that the gauge asks for. There's never one on a rival that's full, standing after a bump or delayed, or once either of you has arrived.
+- Only tested: that a ring does appear, with just those stones, on the rival that an average stone would hit. Also that there's none for a stone that would land during a respite, and that it's drawn without hiding a heap.
+- The 20 spare stones are no guarantee. If you go on tipping after the ring has gone, you can still end up too light.
 
 **Places go by who's ahead.**
-- Proved, of every tick: a place or a time never changes once it's given, and of the cabins that cross the line together, the one that's furthest past it comes first.
+- Proved: the order of arrival and the finishing times never change once they're recorded. Of the cabins that cross the line in one tick, the one that's furthest past it is recorded first.
+- Only tested: that the places and times shown come from that record, and that cabins still racing are placed by distance.
 
-It's also proved that a key that drives never pauses or restarts the race, and that a time is judged a new best just when it beats a saved one. The rest of the controls, the rivals, the announcements, the bare slate behind the words at the top, the room around the guide's words, the districts and altitudes, the fit of the menu, the pads and the results, what the results say and the saving of times are only tested. No test listens to the sound.
+It's also proved that while you're driving, a key that drives never pauses or restarts the race, and that a time is judged a new best just when it beats the time that it's compared with. Finding and saving your best times is only tested. So are the rest of the controls, the rivals, the announcements, the bare slate behind the words at the top, the room around the guide's words, the districts and altitudes, the fit of the menu, the pads and the results, and what the results say. No test listens to the sound.
 
 ## Choices that the brief left open
 
