@@ -1,7 +1,8 @@
 #!/usr/bin/env python3
-"""Has Chromium really lose its graphics, which a page test can't, and compares the picture after.
+"""Makes Chromium lose its graphics, as no page test can, and checks that the picture comes back.
 
-Run it with `stet test --scripts`, which names the built site in SITE.
+Run it with `stet test --scripts`, which names the built site in SITE. With --accelerated, it draws
+on an emulated GPU, where a reset wipes more. That's slow, so it has a script of its own in slow/.
 """
 import contextlib
 import functools
@@ -77,9 +78,23 @@ class Tab:
         self.run("frames(3)")
         return self.run("canvases().map(it => it.toDataURL()) + document.body.innerText")
 
-    def reset_graphics(self):
+    def reset_graphics(self, meanwhile=lambda: None):
+        self.run("lost = heard('contextlost'); restored = heard('contextrestored'); null")
+        self.call("Browser.crashGpuProcess")
+        self.run("lost")
+        meanwhile()
+        self.run("restored")
+
+    def reset_graphics_while_away(self):
+        other = self.call("Target.createTarget", url="about:blank")["targetId"]
+        self.call("Target.activateTarget", targetId=other)
+        assert self.run("document.hidden")
+
+        # A hidden tab may be told nothing until it's shown.
         self.run("restored = heard('contextrestored'); null")
         self.call("Browser.crashGpuProcess")
+        self.call("Target.closeTarget", targetId=other)
+        self.call("Target.activateTarget", targetId=self.target)
         self.run("restored")
 
 
@@ -112,14 +127,38 @@ def open_game(chromium, flags, address):
 
 
 def faults(tab):
-    """Yields the name of each reset after which the screen isn't as it was."""
+    """Goes through every screen, and yields each reset after which the picture isn't as it was."""
+
+    def check(screen, *resets):
+        before = tab.picture()
+        for count, reset in enumerate(resets, 1):
+            reset()
+            if tab.picture() != before:
+                yield f"{screen}, reset {count}"
+
+    yield from check("behind the menu", tab.reset_graphics)
+
+    # Boarding adds the passenger's canvas, which is then too new to be told of the reset.
     tab.click("nav button")
+    at_the_start = tab.picture()
+    tab.click("[aria-label=Pause]")
+    tab.click("dialog button:last-child")
+    tab.reset_graphics(meanwhile=lambda: tab.click("nav button"))
+    if tab.picture() != at_the_start:
+        yield "boarding during a reset"
+
     tab.run("play(() => parseInt(text('.load')) >= 10)")
     tab.click("[aria-label=Pause]")
-    before = tab.picture()
-    tab.reset_graphics()
-    if tab.picture() != before:
-        yield "paused in the first storm"
+    yield from check(
+        "paused in the first storm",
+        tab.reset_graphics, tab.reset_graphics, tab.reset_graphics_while_away,
+    )
+
+    tab.click("dialog button")
+    yield from check("racing", tab.reset_graphics)
+
+    tab.run("play(() => text('.verdict'))")
+    yield from check("behind the results", tab.reset_graphics)
 
 
 class Site(http.server.SimpleHTTPRequestHandler):
@@ -134,14 +173,12 @@ def main():
     server = http.server.ThreadingHTTPServer(("127.0.0.1", 0), handler)
     threading.Thread(target=server.serve_forever, daemon=True).start()
 
-    has_failed = False
-    for kind, flags in [("accelerated", ACCELERATED), ("unaccelerated", [])]:
-        with open_game(chromium, flags, f"http://127.0.0.1:{server.server_port}/") as tab:
-            for fault in faults(tab):
-                print(f"The {kind} picture didn't come back: {fault}.")
-                has_failed = True
+    flags = ACCELERATED if "--accelerated" in sys.argv else []
+    with open_game(chromium, flags, f"http://127.0.0.1:{server.server_port}/") as tab:
+        found = list(faults(tab))
 
-    sys.exit(has_failed)
+    if found:
+        sys.exit("The picture didn't come back:\n" + "\n".join(found))
 
 
 main()
