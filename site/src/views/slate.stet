@@ -11,20 +11,37 @@ import ../picture/scene { Scene }
 const most_pixels = 3_000_000.0
 
 pub view Slate() {
-  <canvas aria-hidden="true" on.mount={await paint_backdrop(element)}></canvas>
-  <canvas
+  <Canvas aria-hidden="true" painter={:backdrop}/>
+  <Canvas
     id="race"
     role="img"
     aria-label="Four cable cars racing over La Paz in a hailstorm"
-    on.mount={await paint_race(element)}
-  ></canvas>
+    painter={:race}
+  />
 }
 
 pub view Passenger() {
+  <Canvas role="img" aria-label="Your passenger, reading the paper" painter={:passenger}/>
+}
+
+type Painter = backdrop | race | passenger
+
+// When the browser resets its graphics, it also wipes what a painter has made off the page, such as
+// its hatchings and the city. So the painter starts again from nothing, on a new canvas.
+view Canvas(painter: Painter, ...canvas) {
+  var resets = 0
+
   <canvas
-    role="img"
-    aria-label="Your passenger, reading the paper"
-    on.mount={await paint_passenger(element)}
+    key={@resets}
+    on.mount={
+      element.on_contextrestored(_ => @resets += 1)
+      match painter {
+        :backdrop => await paint_backdrop(element)
+        :race => await paint_race(element)
+        :passenger => await paint_passenger(element)
+      }
+    }
+    ...
   ></canvas>
 }
 
