@@ -5,11 +5,14 @@ with test_tabs
 
 fn held(tab: BrowserTab) -> Text { text_of(tab, ".console [aria-pressed=true]") }
 
-// Whether the player's mark on the route map moves in the next second.
+// Where the player's mark is on the route map.
+fn mark(tab: BrowserTab) -> Text? { tab.attribute(css(".track .player"), "style") }
+
+// Whether that mark moves in the next second.
 fn is_moving(tab: BrowserTab) -> Bool {
-  before = tab.attribute(css(".track .player"), "style")
+  before = mark(tab)
   wait(1s)
-  tab.attribute(css(".track .player"), "style") != before
+  mark(tab) != before
 }
 
 test "lingering piles up hail, and rocking spills it" {
@@ -96,4 +99,60 @@ test "Space stops the cabin, and doesn't press the button that has the focus" {
   expect held(tab) == "Stop"
   tab.key_up("space")
   expect tab.attribute("Sound", "aria-pressed") == "true" and not tab.is_visible("Carry on")
+}
+
+// Pauses or carries on, by a key or by the button that does so.
+fn toggle_pause(tab: BrowserTab, way: Str) {
+  was_paused = tab.is_visible("Carry on")
+  if way != "click" {
+    tab.press(way)
+  } else {
+    tab.click(if was_paused { "Carry on" } else { "Pause" })
+  }
+
+  expect tab.is_visible("Carry on") != was_paused
+}
+
+test "keys that stay down through a pause are still held, so a stopped cabin stays at rest" {
+  set_time_limit(120s)
+  way = each("p", "escape", "click")
+  tab = open_game()
+  board(tab)
+  tab.key_down("up")
+  wait(2s)
+  tab.key_down("space")
+  wait(1s)
+  place = mark(tab)
+  toggle_pause(tab, way)
+  wait(3s)
+  toggle_pause(tab, way)
+  wait(5s)
+  expect mark(tab) == place and held(tab) == "Stop|Hurry"
+  tab.key_up("space")
+  wait(400ms)
+  expect mark(tab) != place and held(tab) == "Hurry"
+}
+
+test "letting go of Space in a pause, or leaving the tab, ends a stop but not the pause" {
+  set_time_limit(120s)
+  tab = open_game()
+  board(tab)
+  wait(2s)
+  tab.key_down("space")
+  wait(1s)
+  expect not is_moving(tab)
+  tab.press("p")
+  tab.key_repeat("space")
+  tab.key_up("space")
+  wait(1s)
+  tab.click("Carry on")
+  expect held(tab) == "" and is_moving(tab)
+
+  tab.key_down("space")
+  wait(1s)
+  expect not is_moving(tab)
+  tab.hide()
+  tab.show()
+  tab.click("Carry on")
+  expect held(tab) == "" and is_moving(tab)
 }
