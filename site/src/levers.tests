@@ -1,3 +1,4 @@
+import random
 import test_tabs { BrowserTab, css, wait }
 import ./helpers { board, load, load_up, open_game, rock, text_of, wait_for }
 
@@ -155,4 +156,88 @@ test "letting go of Space in a pause, or leaving the tab, ends a stop but not th
   tab.show()
   tab.click("Carry on")
   expect held(tab) == "" and is_moving(tab)
+}
+
+// Ways to hold a lever. A key has a name, and the rest are on the lever's pad.
+table Grip | lever: Lever | key: Str {
+  space    | :stop        | "space"
+  up       | :hurry       | "up"
+  a        | :back        | "a"
+  finger   | :stop        | ""
+  mouse    | :linger      | ""
+}
+
+fn put_down(tab: BrowserTab, grip: Grip) {
+  match grip {
+    :finger => tab.finger_down(grip.lever.label, 20.0, 20.0)
+    :mouse => {
+      tab.point_at(grip.lever.label, 20.0, 20.0)
+      tab.pointer_down()
+    }
+    else => tab.key_down(grip.key)
+  }
+}
+
+fn let_go(tab: BrowserTab, grip: Grip) {
+  match grip {
+    :finger => tab.finger_up()
+    :mouse => tab.pointer_up()
+    else => tab.key_up(grip.key)
+  }
+}
+
+test "through any pauses, a lever is held just while it's down, unless the tab was left since" {
+  set_time_limit(5m)
+  var rng = random.new(each(0..3))
+  tab = open_game()
+  tab.resize(640, 360)
+  board(tab)
+  wait(2s)
+
+  // `known` is what's down, less whatever was already down when the tab was last left.
+  var down = Set<Grip>(), known = Set<Grip>(), is_paused = false, is_pressing_carry_on = false
+  var resting_at: Text? = none
+  for _ in 0..120 {
+    grip = Grip.all[rng.below(Grip.all.size)]
+    match rng.below(16) {
+      0 => {
+        tab.hide()
+        tab.show()
+        known = Set()
+        is_paused = true
+      }
+      1..=5 => {
+        toggle_pause(tab, ["p", "escape", "click"][rng.below(if down.has(:mouse) { 2 } else { 3 })])
+        is_paused = not is_paused
+        is_pressing_carry_on = false
+      }
+      6..=7 if grip.key != "" and known.has(grip) => tab.key_repeat(grip.key)
+      _ if down.has(grip) => {
+        let_go(tab, grip)
+        _ = down.swap_remove(grip)
+        _ = known.swap_remove(grip)
+        if grip == :space and is_pressing_carry_on { is_paused = false }
+      }
+      _ if grip.key != "" or not is_paused => {
+        put_down(tab, grip)
+        down.add(grip)
+        known.add(grip)
+        if grip == :space { is_pressing_carry_on = is_paused }
+      }
+      else => continue
+    }
+
+    if not is_paused { is_pressing_carry_on = false }
+    expect tab.is_visible("Carry on") == is_paused
+    lit = tab.texts(css(".console [aria-pressed=true]"))
+    expect Lever.all.all(lever => lit.has(lever.label) == known.any(it => it.lever == lever))
+
+    // It takes under 0.6 seconds to brake.
+    is_stop_held = known.any(it => it.lever == :stop)
+    if not is_stop_held { resting_at = none }
+    if is_paused or not is_stop_held { continue }
+    wait(if resting_at is none { 800ms } else { 400ms })
+    expect resting_at is none or mark(tab) == resting_at
+    resting_at = mark(tab)
+  }
 }
