@@ -27,6 +27,8 @@ It's written in Stet, whose pages are experimental, and has only been tried in C
 - At rest, you can still lean and spill, and hail still sinks you. When you let go, you speed up as usual toward whatever pace you're holding.
 - A stop isn't a bump. It costs no dignity, and it ends as soon as you let go. A bump's two seconds run out whether you hold Stop or not, and so do a delay's.
 - Nor is a stop a shelter. A rival's stones count against you as usual, and if you rise or sink into an obstacle while at rest, it bumps you.
+- A pause doesn't end a stop. Any driving key or pad that's down when you carry on is held, and letting go of one that you were holding doesn't end the pause.
+- **Leaving the tab or the window lets go of everything,** Stop included, since the page can't know what you did there. It also pauses the race.
 - Rivals never choose to stop, and the gauge never tells you to.
 
 ## Delays
@@ -81,7 +83,7 @@ The proofs cover every course that can be built, and any controls for any cabin.
 - Proved: stopping isn't counted as a bump, and a bump's two seconds run out regardless. The rules about hail, bumps and delays cover a cabin at rest too, so it's still bumped if it rises or sinks into something.
 - Proved: Stop overrides linger and hurry, and no rival ever asks for a stop.
 - Only tested: that pressing Space or the pad starts a stop and letting go ends it, that the pad lights up, and that waiting in a storm fills the roof. Three recorded races test that a race with no stop plays as it did before there were stops.
-- At present a pause ends a stop too, even if Space is still down (see REVIEWS.md).
+- Only tested, on random mixes of keys, a finger, the mouse and pauses: that a stopped cabin stays at rest for as long as you hold Stop and stay on the page.
 
 **Eight stones from one roof within a second delay a cabin.**
 - Proved: the stones that count are just the spills that a roof really caught in the last second, less those that "Delays" leaves out above. A bump wipes the count against the bumped cabin.
@@ -120,6 +122,7 @@ It's also proved that while you're driving, a key that drives never pauses or re
 - A cabin counts as an upright box, from its floor up to where it grips the cable. All of that has to pass under a crossing, so one that's too high bumps when its nose reaches the pole.
 - After a bump, a cabin stands for two seconds, and then scrapes along until it's past or at a safe height.
 - The driving keys go by their place on the keyboard, and P and R by their letter. Where one key is both, as R is in Colemak, it drives.
+- A key that's held stays held when you start again, by R or from a pause. Arriving, or going back to the menu, lets go of everything.
 - During a race, Space only stops the cabin, so it takes Enter to press Sound or Pause. If Space is still down as you cross the line, it presses nothing in the results.
 - Your first time on a fixed route is "the time to beat". Only a faster one is "your best time yet".
 - A dead heat goes to red, then yellow, green and blue.

@@ -50,7 +50,7 @@ fn press(event: KeyEvent) {
 }
 
 view Page() {
-  <main class="dark" on.keydown={press(event)} on.keyup={levers.release(:key(event.code))}>
+  <main class="dark" on.keydown={press(event)} on.mount={levers.hear_releases()}>
     <Slate/>
     if game.phase == :menu { <Menu/> }
     if game.is_driving {

@@ -18,7 +18,7 @@ test "Enter boards the first route, after a count of three" {
   expect tab.count(css(".countdown, nav")) == 0
 }
 
-test "a pause stops the clock, and lets go of the keys" {
+test "a pause stops the clock, and a key that's let go in it isn't held" {
   tab = open_game()
   board(tab)
   tab.key_down("up")

@@ -47,23 +47,21 @@ pub fn start(chosen: Route) {
 }
 
 pub fn show_menu() {
+  levers.release_all()
   @race = Race(@route.course(0))
   @phase = :menu
   @is_paused = false
 }
 
-// A key that's let go in a dialog or in another window is never reported, so this lets go of them
-// all.
-pub fn pause() {
-  levers.release_all()
-  @is_paused = @is_driving
-}
+pub fn pause() { @is_paused = @is_driving }
 
 pub fn resume() { @is_paused = false }
 
+// A key that's let go in another window is never reported, so this lets go of them all.
 task pause_when_away {
   loop {
     await Window.wait_for(["blur", "visibilitychange"])
+    levers.release_all()
     pause()
   }
 }

@@ -1,4 +1,5 @@
 // The player's five levers, and the keys and fingers that are holding them.
+import browser
 import ./rules/cabin { Controls }
 
 pub table Lever | label: Str {
@@ -33,7 +34,14 @@ pub fn hold(take hand: Hand, lever: Lever) {
   if not @holds.any(it => it.hand == hand) { @holds.push(Hold { hand, lever }) }
 }
 
-pub fn release(hand: Hand) { @holds.retain(it => it.hand != hand) }
+fn release(hand: Hand) { @holds.retain(it => it.hand != hand) }
+
+// The window hears a release even if a dialog has since covered the pad or taken the keys.
+pub fn hear_releases() {
+  window.on_keyup(event => release(:key(event.code)), capture: true)
+  window.on_pointerup(event => release(:pointer(event.pointer_id)), capture: true)
+  window.on_pointercancel(event => release(:pointer(event.pointer_id)), capture: true)
+}
 
 pub fn release_all() { @holds = [] }
 

@@ -158,6 +158,19 @@ test "letting go of Space in a pause, or leaving the tab, ends a stop but not th
   expect held(tab) == "" and is_moving(tab)
 }
 
+test "starting again from a pause keeps a key held, and going back to the menu doesn't" {
+  tab = open_game()
+  board(tab)
+  tab.key_down("up")
+  tab.press("p")
+  tab.click("Start again")
+  expect held(tab) == "Hurry"
+  tab.press("p")
+  tab.click("All routes")
+  board(tab)
+  expect held(tab) == ""
+}
+
 // Ways to hold a lever. A key has a name, and the rest are on the lever's pad.
 table Grip | lever: Lever | key: Str {
   space    | :stop        | "space"

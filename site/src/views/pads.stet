@@ -14,7 +14,7 @@ pub view Pads() {
   </div>
 }
 
-// The empty handler makes the pad follow its pointer, so that it hears of a release anywhere.
+// The empty handler makes the pad follow its pointer, so that letting go elsewhere presses nothing.
 view Pad(lever: Lever, children: view()) {
   <button
     class="plain panel"
@@ -22,8 +22,6 @@ view Pad(lever: Lever, children: view()) {
     aria-pressed={levers.is_held(lever)}
     on.pointerdown={if event.button == 0 { levers.hold(:pointer(event.id), lever) }}
     on.pointermove={}
-    on.pointerup={levers.release(:pointer(event.id))}
-    on.pointercancel={levers.release(:pointer(event.id))}
     on.contextmenu.prevent={}
   >
     children()

@@ -1,6 +1,7 @@
 import widgets/dialog
 import widgets/shortcuts
 import ../game
+import ../levers
 import ./chalked { Chalked }
 
 fn press(event: KeyEvent) {
@@ -9,6 +10,10 @@ fn press(event: KeyEvent) {
     if event.key != "Tab" { event.prevent_default() }
   } else if shortcuts.keys_of(event) == "p" {
     game.resume()
+  } else if not (event.ctrl or event.alt or event.meta) {
+    // A key that goes down now may still be down when the race carries on.
+    lever = levers.lever_for(event.code) else return
+    levers.hold(:key(event.code), lever)
   }
 }
 
