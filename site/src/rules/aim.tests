@@ -86,6 +86,28 @@ test "while the gauge asks for a least load, a ring takes twenty stones more tha
   }
 }
 
+test "while the gauge asks for no least load, a ring takes 22 stones" {
+  for (load, rings) in [(8, 0), (21, 0), (22, 1)] {
+    race = chase_on(Route.commute.course(0), 1400, load)
+    expect gauge(race) == "at most 44" and target_on(race, 1) == :yellow
+    expect aims(race).size == rings
+  }
+}
+
+test "one held lean spills eight stones of 22 and seven of 21, which count with or without a ring" {
+  for (load, spilled, rings) in [(21, 7, 0), (22, 8, 1)] {
+    var race = chase(load, load + 10), showers = 0
+    expect aims(race).size == rings
+    for _ in 0..60 {
+      events = race.step([Controls { lean: :forward }, Controls {}, Controls {}, Controls {}])
+      showers += events.count(event => event is :showered(:red, :yellow))
+    }
+
+    expect race.cabin(:red).load() == load - spilled
+    expect showers > 0 and race.ledger.tally(:red, :yellow) == showers
+  }
+}
+
 test "a tip with no ring still delays a rival" {
   var race = chase_on(Route.commute.course(0), -200, 60)
   for _ in 0..60 {
