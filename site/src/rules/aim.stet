@@ -1,9 +1,10 @@
 // Which rival the player would hit by tipping now. It's an estimate, from one average stone.
-import ./cabin { Cabin }
+import ./cabin { Cabin, capacity }
 import ./delay { stones_to_delay }
 import ./hail { Stone, average_spill, ground_depth }
-import ./lines { Line }
+import ./lines { Line, ticks_per_second }
 import ./race { Race }
+import ./swing { Lean }
 
 // While the gauge asks for a least load, a ring needs this many stones more than that.
 const spare_stones = 20
@@ -21,9 +22,24 @@ pub spec fn is_fair_game(race: Race, line: Line) -> Bool {
     and every delay in race.ledger.delays { delay.victim != line or race.tick - delay.tick > 120 }
 }
 
+// For each load, how many stones a second's lean spills from upright and still, whichever way
+// spills fewer. Only the claim below reads this.
+const spilled_by_a_lean: List<Int> =
+  List.filled_by(capacity + 1, load => min(spilled(load, :back), spilled(load, :forward)))
+
+fn spilled(load: Int, lean: Lean) -> Int {
+  var cabin = Cabin(:red, 0)
+  for _ in 0..load { cabin.receive(:sky) }
+  for _ in 0..ticks_per_second { _ = cabin.rock(lean) }
+  load - cabin.load()
+}
+
 pub fn aims(race: Race) -> List<Aim> {
   claim result.is_empty() or race.cabins[0].heap.size >= 8
   claim every found in result { is_fair_game(race, found.target) }
+
+  // A ring never offers a delay that one held lean hasn't the stones for.
+  claim result.is_empty() or spilled_by_a_lean[race.cabins[0].heap.size] >= 8
 
   // A ring never tempts the player to spill hail that the next crossing needs.
   spec asked_for = race.course.outlook(race.cabins[0])?.loads.least else 0

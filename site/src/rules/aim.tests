@@ -108,6 +108,36 @@ test "one held lean spills eight stones of 22 and seven of 21, which count with 
   }
 }
 
+// Rocking leaves the next stone partly loosened, and the cabin a hair off upright.
+test "under a ring, a held lean spills eight in a second, whatever rocking came before" (
+  earlier: List<Lean>,
+) {
+  var red = cruising(:red, 0, 0), rings = 0
+  for lean in earlier {
+    for _ in 0..9 { _ = red.rock(lean) }
+  }
+
+  for _ in 0..120 { _ = red.rock(:upright) }
+  for load in 1..=100 {
+    red.receive(:sky)
+    for side in [1, -1] {
+      if aims(among([red, cruising(:yellow, side * 80, min(load + 10, 99))])).is_empty() {
+        continue
+      }
+
+      var leaning = copy red
+      for _ in 0..60 {
+        _ = leaning.rock(if side > 0 { :forward } else { :back })
+      }
+
+      expect load - leaning.load() >= 8
+      rings += 1
+    }
+  }
+
+  expect rings > 100
+}
+
 test "a tip with no ring still delays a rival" {
   var race = chase_on(Route.commute.course(0), -200, 60)
   for _ in 0..60 {
