@@ -36,7 +36,7 @@ It's written in Stet, whose pages are experimental, and has only been tried in C
 - A cabin is delayed once it has caught eight stones spilled by one other cabin within 60 ticks, which is a second. Different cabins' stones don't add up, and the sky's never count. If two reach eight together, the one delay is credited to red, then yellow, green and blue.
 - For the next two seconds, it brakes to half its cruising speed and can't go faster. It can still linger, stop and lean, and the delay keeps running out during a bump.
 - No stone counts during a delay or the three seconds after it, and then every count starts from nothing. Nor does one count on a cabin that's standing after a bump, or once either cabin has arrived. Such stones still land and weigh.
-- While you carry eight stones or more, a red ring marks the rival that a tip would land on and count against, and its arrow shows which way to lean. **The ring is an estimate.** It follows one average stone, as if everyone kept their speed and height. Real stones scatter, and a roof takes a moment to tilt.
+- While you carry 22 stones or more, a red ring marks the rival that a tip would land on and count against, and its arrow shows which way to lean. With fewer, one held lean doesn't spill eight. **The ring is an estimate.** It follows one average stone, as if everyone kept their speed and height. Real stones scatter, and a roof takes a moment to tilt.
 - While the gauge asks for a least load, as in "at least 50" or "50 to 72", there's no ring unless you carry at least 20 stones more than that. A tip with no ring counts like any other.
 - Your stones that count against a rival show as tally marks beside it. A delayed cabin wears a "Minor delay" sign in the giver's color, and yours shows the seconds left.
 - A delay that you cause or suffer is announced at once, unless your own bump is being announced, and then it follows that. The results give each driver's "Delays caused".
@@ -96,7 +96,8 @@ The proofs cover every course that can be built, and any controls for any cabin.
 - The rules about hail and bumps cover a delayed cabin too, so one that lingers still gets enough hail. Going slower does keep it longer under a cloud, or under a rival.
 
 **The ring is an estimate.**
-- Proved: there's no ring unless you carry eight stones, and 20 more than any least load that the gauge asks for. There's never one on a rival that's full, standing after a bump or delayed, or once either of you has arrived.
+- Proved: there's no ring unless you carry 22 stones, and 20 more than any least load that the gauge asks for. There's never one on a rival that's full, standing after a bump or delayed, or once either of you has arrived.
+- Proved: with any load that has a ring, a cabin that hasn't been rocked yet spills at least eight stones in a second's lean, either way. That this holds once it's upright and still after rocking is only tested. Neither says that all eight land.
 - Only tested: that a ring does appear, with just those stones, on the rival that an average stone would hit. Also that there's none for a stone that would land during a respite, and that it's drawn without hiding a heap.
 - The 20 spare stones are no guarantee. If you go on tipping after the ring has gone, you can still end up too light.
 

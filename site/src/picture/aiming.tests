@@ -32,8 +32,10 @@ fn is_aiming(race: Race, side: Int) -> Bool {
 
 test "the rival that a tip would hit has the only ring, and an arrow that says which way to lean" {
   set_time_limit(5m)
-  var replay = Replay(:cruise)
-  for side in [1, -1] {
+
+  // On this route, the marksman soon meets a ring for each lean.
+  var replay = Replay(:cruise, route: :gran_poder)
+  for side in [-1, 1] {
     replay.drive_until(marksman, race => is_aiming(race, side))
     target = aim.aims(replay.race)[0].target
     expect Line.all.filter(line => is_in_view(replay.race, line) and is_ringed(replay, line))

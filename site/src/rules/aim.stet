@@ -1,10 +1,12 @@
 // Which rival the player would hit by tipping now. It's an estimate, from one average stone.
 import ./cabin { Cabin, capacity }
-import ./delay { stones_to_delay }
 import ./hail { Stone, average_spill, ground_depth }
 import ./lines { Line, ticks_per_second }
 import ./race { Race }
 import ./swing { Lean }
+
+// One held lean spills only part of a heap, and this is the smallest of which it spills eight.
+const stones_to_ring = 22
 
 // While the gauge asks for a least load, a ring needs this many stones more than that.
 const spare_stones = 20
@@ -35,7 +37,7 @@ fn spilled(load: Int, lean: Lean) -> Int {
 }
 
 pub fn aims(race: Race) -> List<Aim> {
-  claim result.is_empty() or race.cabins[0].heap.size >= 8
+  claim result.is_empty() or race.cabins[0].heap.size >= 22
   claim every found in result { is_fair_game(race, found.target) }
 
   // A ring never offers a delay that one held lean hasn't the stones for.
@@ -47,7 +49,7 @@ pub fn aims(race: Race) -> List<Aim> {
 
   player = race.cabin(:red)
   least = race.course.outlook(player)?.loads.least else 0
-  needed = if least > 0 { least + spare_stones } else { stones_to_delay }
+  needed = max(stones_to_ring, if least > 0 { least + spare_stones } else { 0 })
   if player.load() < needed { return [] }
   [1, -1].filter_map(side => target_on(race, side).map(target => Aim { target, side }))
 }

@@ -57,10 +57,10 @@ test "a good tip on the way to the finish wins a place" {
   }
 }
 
-// There's no ring on a roof that's full, higher or out of reach, or with fewer than eight to tip.
+// There's no ring on a roof that's full, higher or out of reach, or with fewer than 22 to tip.
 expect aims(chase(90, 99)) == [at_yellow] and aims(chase(90, 100)) == []
 expect aims(chase(50, 30)) == [] and aims(chase(50, 59, ahead: 120)) == []
-expect aims(chase(8, 17)) == [at_yellow] and aims(chase(7, 17)) == []
+expect aims(chase(22, 31)) == [at_yellow] and aims(chase(21, 31)) == []
 
 // Red is at `x`, and yellow is where a forward tip would land.
 fn chase_on(course: Course, x: Int, load: Int) -> Race {
@@ -78,7 +78,7 @@ test "while the gauge asks for a least load, a ring takes twenty stones more tha
   for (course, x, words, needed) in [
     (Route.commute.course(0), 100, "at least 50", 70),
     (needle, 100, "50 to 72", 70),
-    (Route.commute.course(0), 1400, "at most 44", 8),
+    (Route.commute.course(0), 1400, "at most 44", 22),
   ] {
     expect gauge(chase_on(course, x, needed)) == words
     expect aims(chase_on(course, x, needed)) == [at_yellow]
@@ -95,7 +95,7 @@ test "while the gauge asks for no least load, a ring takes 22 stones" {
 }
 
 test "one held lean spills eight stones of 22 and seven of 21, which count with or without a ring" {
-  for (load, spilled, rings) in [(21, 7, 0), (22, 8, 1)] {
+  for (load, lost, rings) in [(21, 7, 0), (22, 8, 1)] {
     var race = chase(load, load + 10), showers = 0
     expect aims(race).size == rings
     for _ in 0..60 {
@@ -103,8 +103,10 @@ test "one held lean spills eight stones of 22 and seven of 21, which count with 
       showers += events.count(event => event is :showered(:red, :yellow))
     }
 
-    expect race.cabin(:red).load() == load - spilled
-    expect showers > 0 and race.ledger.tally(:red, :yellow) == showers
+    // An eighth stone turns the tally into a delay.
+    expect race.cabin(:red).load() == load - lost and showers == lost
+    expect (race.ledger.tally(:red, :yellow), race.ledger.caused_by(:red))
+      == (if lost == 7 { (7, 0) } else { (0, 1) })
   }
 }
 
@@ -224,7 +226,7 @@ test "at any speeds, the ring agrees with what a real race does with an average 
   set_time_limit(5m)
   for ahead in -300..=300 by 30 {
     race = among([
-      passing(:red, start, 8, pace),
+      passing(:red, start, 22, pace),
       passing(:yellow, start + ahead * px, rival_load, rival_pace),
     ])
 
