@@ -104,6 +104,45 @@ test "braking across the line with Space doesn't press a button in the results" 
   expect tab.has_text(css(".route-map"), "Miraflores")
 }
 
+// Holds hurry all through the first route, and stops in the frame that opens the results.
+fn finish_sideways(tab: BrowserTab) {
+  tab.resize(640, 360)
+  tab.press("enter")
+  tab.key_down("up")
+  wait_for(tab, ".verdict", "Your dignity")
+  expect text_of(tab, "h2") == "4th into Central" and own_time(tab) == "0:51.1"
+}
+
+test "a tap or Space that begins in the results' first second presses nothing, and a later one does" {
+  set_time_limit(120s)
+  tab = open_game()
+  finish_sideways(tab)
+  wait(200ms)
+  tab.tap("Next: Match Day")
+  expect tab.count(css("dialog")) == 1
+  wait(200ms)
+  tab.press("space")
+  expect tab.count(css("dialog")) == 1
+  wait(400ms)
+  tab.finger_down("Next: Match Day", 20.0, 20.0)
+  wait(600ms)
+  tab.finger_up()
+  wait(600ms)
+  expect text_of(tab, "h2") == "4th into Central"
+  tab.tap("Next: Match Day")
+  expect tab.has_text(css(".route-map"), "Miraflores")
+}
+
+test "Enter and Escape leave the results at once" {
+  set_time_limit(120s)
+  (key, next_screen) = each(("enter", ".route-map"), ("escape", "nav"))
+  tab = open_game()
+  finish_sideways(tab)
+  wait(200ms)
+  tab.press(key)
+  expect tab.count(css("dialog")) == 0 and tab.has_text(css(next_screen), "Miraflores")
+}
+
 test "a slower time doesn't replace the best" {
   set_time_limit(120s)
   tab = open_game()
