@@ -1,3 +1,4 @@
+import random
 import test_tabs { BrowserTab, becomes_true, css, wait }
 import ../helpers { board, open_game, text_of, wait_for }
 import ../rules/cabin { Controls }
@@ -81,20 +82,25 @@ test "there are no results while the player waits at the start, though every riv
   expect text_of(tab, "h2") == "4th into Central"
 }
 
-test "braking across the line with Space doesn't press a button in the results" {
-  set_time_limit(120s)
+// Boards the first route, and hurries until the last frame before it arrives. By then the cabin is
+// too near the line to stop short of it.
+fn hurry_to_the_line(tab: BrowserTab) {
   var race = Race(Route.commute.course(0))
   while race.arrival_tick(:red) is none {
     _ = race.step(pilot.field(race, Controls { pace: :hurry }))
   }
 
-  // In the last frame before it arrives, the cabin is too near the line to stop short of it.
-  tab = open_game()
-  tab.resize(390, 440)
   board(tab)
   tab.key_down("up")
   wait(200ms * ((race.tick - 1) / 12))
   expect tab.count(css("dialog")) == 0
+}
+
+test "braking across the line with Space doesn't press a button in the results" {
+  set_time_limit(120s)
+  tab = open_game()
+  tab.resize(390, 440)
+  hurry_to_the_line(tab)
   tab.key_down("space")
   wait(1s)
   tab.key_repeat("space")
@@ -130,6 +136,66 @@ test "a tap or Space that begins in the results' first second presses nothing, a
   wait(600ms)
   expect text_of(tab, "h2") == "4th into Central"
   tab.tap("Next: Match Day")
+  expect tab.has_text(css(".route-map"), "Miraflores")
+}
+
+type Presser = space | finger | mouse
+
+// Space goes to whatever has the focus.
+fn put_down(tab: BrowserTab, presser: Presser, target: Str) {
+  match presser {
+    :space => tab.key_down("space")
+    :finger => tab.finger_down(target, 20.0, 8.0)
+    :mouse => {
+      tab.point_at(target, 20.0, 8.0)
+      tab.pointer_down()
+    }
+  }
+}
+
+fn let_go(tab: BrowserTab, presser: Presser) {
+  match presser {
+    :space => tab.key_up("space")
+    :finger => tab.finger_up()
+    :mouse => tab.pointer_up()
+  }
+}
+
+test "no mix of presses does anything, unless one begins after the results' first second" {
+  set_time_limit(5m)
+  last = each(Presser.all)
+  var rng = random.new(Int(last)), down = Set.of(Presser.all)
+  tab = open_game()
+  tab.resize(640, 360)
+  hurry_to_the_line(tab)
+  for presser in Presser.all { put_down(tab, presser, "Lean forward") }
+  wait_for(tab, ".verdict", "Your dignity")
+
+  // They overlap in any order for 0.95 seconds, and then all three are left down.
+  buttons = ["Next: Match Day", "Ride again", "All routes"]
+  for _ in 0..95 {
+    presser = Presser.all[rng.below(3)]
+    if down.has(presser) {
+      if presser == :space { tab.key_repeat("space") }
+      let_go(tab, presser)
+      _ = down.swap_remove(presser)
+    } else {
+      put_down(tab, presser, buttons[rng.below(3)])
+      down.add(presser)
+    }
+
+    expect tab.count(css("dialog")) == 1 and tab.is_focused(buttons[0])
+    wait(10ms)
+  }
+
+  for presser in Presser.all.filter(it => not down.has(it)) { put_down(tab, presser, buttons[0]) }
+  wait(100ms)
+  tab.key_repeat("space")
+  for i in 0..3 { let_go(tab, Presser.all[(Int(last) + i) % 3]) }
+  expect text_of(tab, "h2") == "4th into Central"
+
+  put_down(tab, last, buttons[0])
+  let_go(tab, last)
   expect tab.has_text(css(".route-map"), "Miraflores")
 }
 
