@@ -1,13 +1,13 @@
 // The results. Rivals who are still on their way are filled in as they arrive.
 import fields
 import extra/data_table
-import widgets/dialog
 import ../game
 import ../records
 import ../rules/lines { Line }
 import ../rules/script
 import ../rules/wording
 import ./chalked { Chalked }
+import ./sudden_dialog { SuddenDialog }
 
 pub data Row {
   line: Line,
@@ -33,18 +33,8 @@ fn row_for(line: Line) -> Row {
   }
 }
 
-// Space may still be down from braking across the line, and mustn't press the first button.
-fn press(event: KeyEvent) {
-  if event.repeat and event.code == "Space" { event.prevent_default() }
-}
-
 pub view Arrivals() {
-  <dialog.AlertDialog
-    class="panel arrivals"
-    aria-label="Arrivals"
-    on.close={game.show_menu()}
-    on.keydown={press(event)}
-  >
+  <SuddenDialog class="panel arrivals" aria-label="Arrivals" on.close={game.show_menu()}>
     <h2><Chalked text="{wording.ordinal(game.race.place(:red))} into {game.route.terminus}"/></h2>
     <p class="farewell">"“{script.farewell(game.race.place(:red))}”"</p>
     <Board/>
@@ -69,7 +59,7 @@ pub view Arrivals() {
       }
       <button on.click={game.show_menu()}>"All routes"</button>
     </div>
-  </dialog.AlertDialog>
+  </SuddenDialog>
 }
 
 view Board() {

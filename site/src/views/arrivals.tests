@@ -102,7 +102,7 @@ test "braking across the line with Space doesn't press a button in the results" 
   tab.resize(390, 440)
   hurry_to_the_line(tab)
   tab.key_down("space")
-  wait(1s)
+  wait(2s)
   tab.key_repeat("space")
   tab.key_up("space")
   expect text_of(tab, "h2") == "4th into Central"
@@ -228,12 +228,14 @@ test "a first run sets the time to beat, and a faster one is praised" {
   wait_for(tab, ".verdict", "Your dignity")
   expect text_of(tab, ".verdict").ends_with("look up. That's the time to beat.")
   first_time = own_time(tab)
+  wait(1s)
   tab.click("All routes")
   expect text_of(tab, "nav em") == "Best {first_time}"
 
   hurry_to_central(tab)
   expect text_of(tab, ".verdict").ends_with("look up. Your best time yet!")
   second_time = own_time(tab)
+  wait(1s)
   tab.click("All routes")
   expect second_time < first_time and text_of(tab, "nav em") == "Best {second_time}"
 }
