@@ -269,9 +269,13 @@ test "on a phone held sideways, the results open whole, with nothing to scroll" 
   tab.key_down("up")
   expect becomes_true(3m, () => tab.count(css("dialog")) == 1)
   wait(400ms)
+  expect_whole(tab, 360)
+}
+
+fn expect_whole(tab: BrowserTab, height: Int) {
   expect tab.count(css("dialog tr")) == 5 and tab.count(css("dialog button")) == 3
   panel = tab.bounding_box(css("dialog"))
-  expect panel.y >= 0.0 and panel.y + panel.height <= 360.0
+  expect panel.y >= 0.0 and panel.y + panel.height <= F64(height)
   for part in tab.bounding_boxes(css("dialog :is(h2, p, th, td, button)")) {
     expect part.x > panel.x and part.x + part.width < panel.x + panel.width
     expect part.y > panel.y and part.y + part.height < panel.y + panel.height
@@ -282,4 +286,38 @@ test "on a phone held sideways, the results open whole, with nothing to scroll" 
     tab.scroll_by(css("h2"), 0.0, distance)
     expect tab.bounding_box(css("h2")) == heading
   }
+}
+
+const unsaved = "This time couldn't be saved."
+
+test "with storage full, the results say that the time wasn't saved, and the next race is clear" {
+  set_time_limit(120s)
+  tab = open_game()
+  tab.set_storage_full(true)
+  finish_sideways(tab)
+  wait(1s)
+  expect text_of(tab, "dialog .unsaved:has(.chalked)") == unsaved
+  for (width, height) in [(640, 360), (390, 800)] {
+    tab.resize(width, height)
+    expect_whole(tab, height)
+  }
+
+  tab.click("Ride again")
+  wait(4s)
+  expect not tab.screen().contains("saved")
+  tab.finger_down("Stop", 20.0, 20.0)
+  wait(1s)
+  place = tab.attribute(css(".track .player"), "style")
+  wait(1s)
+  expect tab.attribute(css(".track .player"), "style") == place
+}
+
+test "with storage full, a run that has no time to save says nothing about saving" {
+  set_time_limit(120s)
+  tab = open_game()
+  tab.store(:local, "records", `{"best_ticks":{"commute":1830}}`)
+  tab.set_storage_full(true)
+  finish_sideways(tab)
+  expect text_of(tab, ".verdict").ends_with("Your best is 0:30.5.")
+  expect not tab.screen().contains("saved")
 }
