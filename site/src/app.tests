@@ -175,6 +175,26 @@ test "the sound stays off after a reload" {
   expect tab.attribute("Sound", "aria-pressed") == "false"
 }
 
+test "with storage full, each button in a race leaves the screen just as it would otherwise" {
+  set_time_limit(120s)
+  screens = [false, true].map(is_full => {
+    tab = open_game()
+    tab.set_storage_full(is_full)
+    board(tab)
+    var seen = List<Text>()
+    for i in 1..=tab.count(css(".top-bar button")) {
+      tab.click(css(".top-bar button:nth-child({i})"))
+      seen.push(tab.screen())
+    }
+
+    tab.store(:local, "muted", none)
+    tab.close()
+    seen
+  })
+
+  expect screens[0] == screens[1]
+}
+
 test "R starts the race again, and a held key stays held" {
   tab = open_game()
   board(tab, position: 4)

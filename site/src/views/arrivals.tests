@@ -321,3 +321,33 @@ test "with storage full, a run that has no time to save says nothing about savin
   expect text_of(tab, ".verdict").ends_with("Your best is 0:30.5.")
   expect not tab.screen().contains("saved")
 }
+
+test "the results speak only of their own run's save, whatever failed before" {
+  set_time_limit(5m)
+  tab = open_game()
+  tab.resize(640, 360)
+  tab.store(:local, "records", `{"best_ticks":{"gran_poder":99999}}`)
+
+  // Gran Poder's results are the largest. Its second run only equals its first.
+  for (position, is_full, ending, words) in [
+    (3, true, "Your best time yet!", unsaved),
+    (3, true, ".", ""),
+    (1, false, "That's the time to beat.", ""),
+  ] {
+    tab.set_storage_full(is_full)
+    board(tab, position: position)
+    tab.key_down("up")
+    expect becomes_true(3m, () => tab.count(css("dialog")) == 1)
+    tab.key_up("up")
+    wait(1s)
+    expect text_of(tab, ".verdict").ends_with(ending) and text_of(tab, ".unsaved") == words
+    expect_whole(tab, 360)
+    tab.click("All routes")
+    expect not tab.screen().contains("saved")
+  }
+
+  // The save that worked took the earlier time with it.
+  bests = text_of(tab, "nav em")
+  tab.reload()
+  expect text_of(tab, "nav em") == bests and tab.count(css("nav em")) == 2
+}
