@@ -109,7 +109,7 @@ The proofs cover every course that can be built, and any controls for any cabin.
 - Only tested: that every canvas then has just the pixels that it had, on every screen, with the race where it was. That's on an unaccelerated canvas and on an emulated GPU, but not on a real graphics card.
 - It's drawn afresh, which takes about as long as when the page opens. That was measured at half a second unaccelerated, and about ten seconds on the emulated GPU.
 
-It's also proved that while you're driving, a key that drives never pauses or restarts the race, and that a time is judged a new best just when it beats the time that it's compared with. Finding and saving your best times is only tested. So are the rest of the controls, the results' first second, the rivals, the announcements, the bare slate behind the words at the top, the room around the guide's words, the districts and altitudes, the fit of the menu, the pads and the results, and what the results say. No test listens to the sound.
+It's also proved that while you're driving, a key that drives never pauses or restarts the race, and that a time is judged a new best just when it beats the time that it's compared with. Finding and saving your best times, and saying when that fails, are only tested. So are the rest of the controls, the results' first second, the rivals, the announcements, the bare slate behind the words at the top, the room around the guide's words, the districts and altitudes, the fit of the menu, the pads and the results, and what the results say. No test listens to the sound.
 
 ## Choices that the brief left open
 
@@ -127,6 +127,7 @@ It's also proved that while you're driving, a key that drives never pauses or re
 - During a race, Space only stops the cabin, so it takes Enter to press Sound or Pause.
 - A tap, a click or a press of Space presses nothing in the results if it begins before they've been open for a second, however late it ends. Nor does it move the focus. Enter and Escape work at once.
 - Your first time on a fixed route is "the time to beat". Only a faster one is "your best time yet".
+- If a run sets a time and the browser won't save it, the results say so in chalk. That time still stands as your best until the page is reloaded, so a run that doesn't beat it has nothing to save, and says nothing. The next save that works includes it. If the choice of sound can't be saved, it lasts as long, and nothing is said.
 - A dead heat goes to red, then yellow, green and blue.
 - Each lean has its own ring, so there can be two. A ring goes by whether the stone would count when it lands, so it comes back just before a respite ends. A rival on which it wouldn't count still shelters one below. Since a roof holds 100, there's no ring at all before a crossing that takes more than 80.
 - A tally is wiped when its cabin is bumped or delayed, or when either cabin arrives. Every heap is drawn in front of the rings, tallies and signs, so in a bunch one may cover part of them.

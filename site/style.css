@@ -144,6 +144,10 @@ dialog .row button {
   dialog.arrivals table :is(th, td) { height: auto; padding-block: 0.15rem; }
 }
 
+@media (max-height: 340px) {
+  dialog.arrivals:has(.unsaved) table :is(th, td) { padding-block: 0; }
+}
+
 @media (max-width: 370px) {
   dialog.arrivals table :is(th, td) { padding-inline: 0.15rem; font-size: 0.78rem; }
 }
@@ -155,6 +159,6 @@ dialog .row button {
 }
 
 .verdict b, .line-yellow { color: var(--yellow); }
-.line-red { color: var(--red); }
+.unsaved, .line-red { color: var(--red); }
 .line-green { color: var(--green); }
 .line-blue { color: var(--blue); }

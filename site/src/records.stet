@@ -8,7 +8,8 @@ type Ticks = Int where 0 < it < 1_000_000_000
 data Records { best_ticks: Map<Text, Ticks> = Map() }
 Records is Json
 
-live saved = storage.slot("records", Records {})
+// The results say if a save has failed. The library's notice would stay, and cover the pads.
+live saved = storage.slot("records", Records {}, shows_notice: false)
 
 pub fn best(route: Route) -> Int? { Int(try @saved.value.best_ticks.get(route.name)) }
 
@@ -36,3 +37,6 @@ pub fn submit(route: Route, time: Int) -> Verdict {
   )
   verdict
 }
+
+// Whether the latest run, which got this verdict, had a time to save and it couldn't be saved.
+pub fn is_unsaved(verdict: Verdict) -> Bool { verdict != :no_record and @saved.has_failed }

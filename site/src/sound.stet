@@ -2,7 +2,8 @@
 import browser
 import storage
 
-live muted = storage.slot("muted", false)
+// The library's notice of a failed save would cover the pads. The choice still lasts for the visit.
+live muted = storage.slot("muted", false, shows_notice: false)
 pub live is_on = not @muted.value
 
 var audio: AudioContext? = none

@@ -44,15 +44,16 @@ table strokes_of(letter: Char) -> Str {
   '8'  => "M4.6 6.4 C-2 3 2 0 4.6 0 C8 0 10.6 3.4 4.6 6.4 C-2.6 10 1 14 4.6 14 C9 14 11.4 9.6 4.6 6.4"
   '9'  => "M8.2 6 C-1.6 10.6 -1 0 4.6 0 C10.6 0 10 14.6 1.4 13.6"
   '.'  => "M1.3 13.6 L1.4 14"
+  '\'' => "M2 -0.4 L1.2 4"
   '!'  => "M1.8 0 L1.4 9.4 M1.3 13.6 L1.4 14"
   '¡'  => "M1.4 14 L1.8 4.6 M1.8 0 L1.9 0.4"
   else => ""
 }
 
 table advance_of(letter: Char) -> F64 {
-  'I' or '!' or '¡' or '.' or ' ' => 6.4
-  'M' or 'W'                      => 14.4
-  else                            => 12.2
+  'I' or '!' or '¡' or '.' or '\'' or ' ' => 6.4
+  'M' or 'W'                              => 14.4
+  else                                    => 12.2
 }
 
 pub data Letter { strokes: Text, x: F64, y: F64 }
@@ -81,4 +82,4 @@ pub fn write(chalk: Chalk, text: Str, x: F64, y: F64, height: F64, color: Color)
 }
 
 expect lay_out("Hi M").letters.map(letter => letter.x.round()) == [0.0, 12.0, 19.0, 25.0]
-expect lay_out("abcdefghijklmnopqrstuvwxyz0123456789.").letters.all(letter => letter.strokes != "")
+expect lay_out("abcdefghijklmnopqrstuvwxyz0123456789.'").letters.all(letter => letter.strokes != "")

@@ -50,6 +50,9 @@ pub view Arrivals() {
         " Your best is {wording.clock(best)}."
       }
     </p>
+    if records.is_unsaved(game.verdict) {
+      <p class="unsaved"><Chalked text="This time couldn't be saved."/></p>
+    }
     <div class="row">
       <button class="primary" autofocus on.click={game.start(game.route.next())}>
         "Next: {game.route.next().title}"

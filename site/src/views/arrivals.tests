@@ -297,7 +297,7 @@ test "with storage full, the results say that the time wasn't saved, and the nex
   finish_sideways(tab)
   wait(1s)
   expect text_of(tab, "dialog .unsaved:has(.chalked)") == unsaved
-  for (width, height) in [(640, 360), (390, 800)] {
+  for (width, height) in [(568, 320), (640, 360), (390, 800)] {
     tab.resize(width, height)
     expect_whole(tab, height)
   }
@@ -305,6 +305,15 @@ test "with storage full, the results say that the time wasn't saved, and the nex
   tab.click("Ride again")
   wait(4s)
   expect not tab.screen().contains("saved")
+
+  // Pointing at something fails if it's covered.
+  for (width, height) in [(390, 800), (640, 360)] {
+    tab.resize(width, height)
+    for part in [css(".gauge"), "Lean back", "Lean forward", "Stop", "Linger", "Hurry"] {
+      tab.point_at(part, 25.0, 35.0)
+    }
+  }
+
   tab.finger_down("Stop", 20.0, 20.0)
   wait(1s)
   place = tab.attribute(css(".track .player"), "style")
