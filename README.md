@@ -17,7 +17,7 @@ It's written in Stet, whose pages are experimental, and has only been tried in C
 
     stet run --watch    # serves it at http://127.0.0.1:8080, with Node 22.15 or later
     stet test           # the page's tests need Chromium
-    stet test --scripts # also resets the browser's graphics, with Python 3. slow/ does so on a GPU
+    stet test --scripts # also resets the browser's graphics, with Python 3. slow/ has more of that
     stet prove
     stet release        # writes the site to site/dist
 
@@ -106,8 +106,8 @@ The proofs cover every course that can be built, and any controls for any cabin.
 - Only tested: that the places and times shown come from that record, and that cabins still racing are placed by distance.
 
 **The picture comes back after the browser resets its graphics.**
-- Only tested: that every canvas then has just the pixels that it had, on every screen, with the race where it was. That's on an unaccelerated canvas and on an emulated GPU, but not on a real graphics card.
-- It's drawn afresh, which takes about as long as when the page opens. That was measured at half a second unaccelerated, and about ten seconds on the emulated GPU.
+- Only tested: that three frames later, every canvas has just the pixels that it had, on every screen, with the race where it was. That's on an unaccelerated canvas and on an emulated GPU, but not on a real graphics card.
+- It's drawn afresh, which takes about as long as when the page opens. No test times that. By hand, it took about half a second unaccelerated, and ten seconds on the emulated GPU, which needs three to recover even if nothing is repainted.
 
 It's also proved that while you're driving, a key that drives never pauses or restarts the race, and that a time is judged a new best just when it beats the time that it's compared with. Finding and saving your best times, and saying when that fails, are only tested. So are the rest of the controls, the results' first second, the rivals, the announcements, the bare slate behind the words at the top, the room around the guide's words, the districts and altitudes, the fit of the menu, the pads and the results, and what the results say. No test listens to the sound.
 

@@ -1,5 +1,7 @@
 # Reviews
 
+Since mended: both reviews' bugs, the first's question 3, and the second's questions 1 and 5. The owner has left the other questions as they are.
+
 ## 2027-01-08, at e7027b0
 
 One bug, a small one, and four things for the owner to decide.
