@@ -14,7 +14,7 @@ pub view Pads() {
   </div>
 }
 
-// The empty handler makes the pad follow its pointer, so that letting go elsewhere presses nothing.
+// The empty handler makes the pad follow its pointer, so that a release anywhere is reported.
 view Pad(lever: Lever, children: view()) {
   <button
     class="plain panel"
