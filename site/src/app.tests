@@ -18,6 +18,25 @@ test "Enter boards the first route, after a count of three" {
   expect tab.count(css(".countdown, nav")) == 0
 }
 
+test "a pause holds the countdown, R does nothing in it, and the countdown then goes on" {
+  set_time_limit(120s)
+  tab = open_game()
+  tab.press("enter")
+  wait(800ms)
+  expect text_of(tab, ".countdown") == "2"
+  tab.press("p")
+  wait(5s)
+  tab.press("r")
+  expect text_of(tab, ".clock, .countdown") == "0:00.0|2" and tab.is_visible("Carry on")
+
+  tab.press("p")
+  expect text_of(tab, ".clock, .countdown") == "0:00.0|2"
+  wait(800ms)
+  expect text_of(tab, ".clock, .countdown") == "0:00.0|1"
+  wait(800ms)
+  expect text_of(tab, ".clock, .countdown") == "0:00.4"
+}
+
 test "a pause stops the clock, and a key that's let go in it isn't held" {
   tab = open_game()
   board(tab)

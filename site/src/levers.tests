@@ -40,6 +40,45 @@ test "a lever stays down until every key on it is let go" {
   expect held(tab) == ""
 }
 
+test "a key holds nothing with Ctrl, Alt or Meta down, in a race or in a pause" {
+  set_time_limit(120s)
+  is_paused = each(false, true)
+  tab = open_game()
+  board(tab)
+  if is_paused { tab.press("p") }
+  for modifier in ["ctrl", "alt", "meta"] {
+    tab.key_down(modifier)
+    tab.key_down("s")
+    expect held(tab) == ""
+    tab.key_up("s")
+    tab.key_up(modifier)
+  }
+
+  tab.key_down("s")
+  expect held(tab) == "Linger" and tab.is_visible("Carry on") == is_paused
+}
+
+// How far the player's mark moves in the next second, in pixels of the commute's 9,300.
+fn pixels_a_second(tab: BrowserTab) -> F64 {
+  before = tab.bounding_box(css(".track .player")).x
+  wait(1s)
+  moved = tab.bounding_box(css(".track .player")).x - before
+  9300.0 * moved / tab.bounding_box(css(".track")).width
+}
+
+test "of linger and hurry, both pads are lit and the newer one wins" {
+  set_time_limit(120s)
+  tab = open_game()
+  board(tab)
+  tab.key_down("down")
+  tab.key_down("up")
+  wait(2s)
+  expect held(tab) == "Linger|Hurry" and pixels_a_second(tab).is_near(348.0, 10.0)
+  tab.key_up("up")
+  wait(600ms)
+  expect held(tab) == "Linger" and pixels_a_second(tab).is_near(30.0, 10.0)
+}
+
 test "two fingers hold two pads, and an interrupted touch lets go" {
   tab = open_game()
   board(tab)

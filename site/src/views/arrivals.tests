@@ -1,7 +1,9 @@
 import random
 import test_tabs { BrowserTab, becomes_true, css, wait }
 import ../helpers { board, open_game, text_of, wait_for }
+import ../picture/helpers as picture_helpers { Replay, autopilot }
 import ../rules/cabin { Controls }
+import ../rules/lines { px }
 import ../rules/pilot
 import ../rules/race { Race }
 import ../rules/routes { Route }
@@ -60,6 +62,67 @@ test "someone who only hurries comes last, and their time is kept" {
   tab.reload()
   expect text_of(tab, "nav button:first-child em") == "Best {rows[3][1]}"
   expect tab.count(css("nav em")) == 1
+}
+
+test "someone who only hurries through Gran Poder loses all their dignity, a step at a time" {
+  set_time_limit(5m)
+  tab = open_game()
+  tab.resize(390, 440)
+  board(tab, position: 3)
+  tab.key_down("up")
+  var dignities = List<Text>()
+  while text_of(tab, ".next") != "A clear run to Irpavi" {
+    dignity = text_of(tab, ".dignity")
+    if dignities.last() != dignity { dignities.push(dignity) }
+    wait(1s)
+  }
+
+  expect dignities
+    == ["intact", "creased", "ruffled", "dented", "under review", "in lost property"].map(
+      it => "Dignity {it}"
+    )
+  wait_for(tab, ".verdict", "Your dignity is in lost property.")
+  expect text_of(tab, "h2") == "4th into Irpavi"
+  expect text_of(tab, "tr:has(.line-red) > :nth-child(-n + 3)") == "4th You|1:47.6|10"
+}
+
+test "a rival's time is filled in when it arrives, and the player's place stays as it was" {
+  set_time_limit(5m)
+  var replay = Replay(:cruise)
+  replay.resize(390, 440)
+  replay.drive_until(autopilot, race => race.cabin(:red).x > race.course.finish() - 100 * px)
+  wait_for(replay.tab, ".verdict", "Your dignity")
+  times = "tbody tr > :nth-child(2)"
+  expect text_of(replay.tab, "h2") == "2nd into Central"
+  expect text_of(replay.tab, times) == "0:33.8|0:35.1|en route|en route"
+
+  // Once the player has arrived, their cabin drives itself.
+  var race = copy replay.race
+  while not race.is_over() {
+    _ = race.step(
+      pilot.field(race, if race.arrival_tick(:red) is none { replay.held } else { none })
+    )
+  }
+
+  wait(10s)
+  expect text_of(replay.tab, "h2") == "2nd into Central" and own_time(replay.tab) == "0:35.1"
+  expect replay.tab.texts(css(times)) == race.arrivals.map(it => wording.clock(it.tick))
+}
+
+test "the unscheduled service keeps no time, and so says nothing of records or of saving" {
+  set_time_limit(5m)
+  tab = open_game()
+  tab.resize(390, 440)
+  tab.set_storage_full(each(false, true))
+  board(tab, position: 4)
+  tab.key_down("up")
+  expect becomes_true(3m, () => tab.count(css("dialog")) == 1)
+  wait(1s)
+  expect text_of(tab, ".verdict").ends_with("Your passenger did not look up.")
+  expect text_of(tab, "dialog button") == "Next: Unscheduled Service|All routes"
+  expect not tab.screen().contains("saved")
+  tab.click("All routes")
+  expect tab.count(css("nav button")) == 4 and tab.count(css("nav em")) == 0
 }
 
 test "there are no results while the player waits at the start, though every rival has arrived" {
