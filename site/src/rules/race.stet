@@ -16,7 +16,6 @@ pub const storm_horizon = 2000 * px
 
 pub type Event =
   | bumped(Line, Kind)
-  | cleared(Line, Kind)
   | showered(from: Line, onto: Line)
   | sprinkled(from: Line, onto: Kind)
   | delayed(giver: Line, victim: Line)
@@ -162,7 +161,7 @@ fn Race.drive_all(edit self, controls: [Controls], edit events: List<Event>) {
   claim @arrivals.size >= old @arrivals.size and @arrivals[..old @arrivals.size] == old @arrivals
   claim every arrival in @arrivals[old @arrivals.size..] { arrival.tick == @tick }
   claim every event in events {
-    (old events).has(event) or event is :bumped(_, _) | :cleared(_, _) | :arrived(_)
+    (old events).has(event) or event is :bumped(_, _) | :arrived(_)
   }
 
   claim every at, wanted in controls { is_slowed_fairly(old self, self, at, wanted, @tick) }
@@ -208,15 +207,11 @@ fn Race.drive(edit self, at: Int, controls: Controls, edit events: List<Event>) 
     events.push(:bumped(line, obstacle.kind))
   }
 
-  from = @cabins[at].x
   @cabins[at].travel(controls.pace, blocker is not none, is_delayed: is_delayed)
-  to = @cabins[at].x
-  if to >= @course.finish() {
+  if @cabins[at].x >= @course.finish() {
     @arrivals.push(Arrival { line, tick: @tick })
     events.push(:arrived(line))
   }
-
-  @note_clearance(line, from, to, edit events)
 }
 
 // Of the cabins that cross the line in one tick, the one that's furthest past it comes first.
@@ -232,14 +227,6 @@ fn roll_in(edit cabin: Cabin, stop: Int, is_delayed: Bool) {
   } else {
     pace = if stop - cabin.x > 40 * px { Pace.cruise } else { Pace.linger }
     cabin.travel(pace, false, is_delayed: is_delayed)
-  }
-}
-
-fn Race.note_clearance(self, line: Line, from: Int, to: Int, edit events: List<Event>) {
-  if @course.leg_at(from) is some(leg)
-      and leg.obstacles.first_where(it => from <= it.exit() < to) is some(obstacle)
-      and not @collisions.has((line, obstacle)) {
-    events.push(:cleared(line, obstacle.kind))
   }
 }
 

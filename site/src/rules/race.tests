@@ -57,17 +57,35 @@ test "a stone that's tipped off the back of a roof doesn't hop on again" {
   expect race.stones.any(stone => stone.source == :roof(:red))
 }
 
-test "a cabin that only hurries bumps each obstacle at most once, and still arrives" {
-  var race = Race(Route.commute.course(0))
-  events = play(edit race, Controls { pace: :hurry }, 3600)
-  expect race.is_over()
-  bumps = events.count(event => event is :bumped(:red, _))
-  expect bumps > 0 and bumps == race.cabin(:red).bumps
-  expect bumps + events.count(event => event is :cleared(:red, _)) == 7
-  expect events.count(event => event == :arrived(:red)) == 1
+// All that a race reported, beside what an onlooker saw each cabin touch and leave behind.
+data Sightings {
+  events: List<Event> = [],
+  touched: Set<(Line, Obstacle)> = Set(),
+  passed: List<(Line, Obstacle)> = [],
 }
 
-test "however they drive, every cabin hears of each obstacle once, and then arrives" (
+fn Sightings.watch_tick(edit self, edit race: Race, controls: [Controls]) {
+  before = copy race.cabins
+  @events.append(race.step(controls))
+  for obstacle in race.course.legs.flat_map(leg => leg.obstacles) {
+    for was in before {
+      if obstacle.blocks(was) { @touched.add((was.line, obstacle)) }
+      if was.x <= obstacle.exit() < race.cabin(was.line).x { @passed.push((was.line, obstacle)) }
+    }
+  }
+}
+
+test "a cabin that only hurries bumps each obstacle at most once, and still arrives" {
+  var race = Race(Route.commute.course(0)), seen = Sightings {}
+  for _ in 0..3600 { seen.watch_tick(edit race, [Controls { pace: :hurry }; 4]) }
+  expect race.is_over()
+  bumps = seen.events.count(event => event is :bumped(:red, _))
+  expect bumps > 0 and bumps == race.cabin(:red).bumps
+  expect bumps + seen.passed.count(it => it.0 == :red and not seen.touched.has(it)) == 7
+  expect seen.events.count(event => event == :arrived(:red)) == 1
+}
+
+test "however they drive, every cabin bumps or clears each obstacle once, and then arrives" (
   layout: Layout,
   severity: Severity,
   seed: Int,
@@ -76,19 +94,20 @@ test "however they drive, every cabin hears of each obstacle once, and then arri
   set_time_limit(5m)
   var course = Course()
   course.add(layout, severity)
-  var race = Race(course), rng = random.new(seed), controls = [Controls {}; 4]
-  var events = List<Event>()
+  var race = Race(course), rng = random.new(seed), controls = [Controls {}; 4], seen = Sightings {}
   while not race.is_over() {
     fidget(edit controls, edit rng, may_stop: may_stop)
-    events.append(race.step(controls))
+    seen.watch_tick(edit race, controls)
   }
 
   for cabin in race.cabins {
     line = cabin.line
-    expect Kind.all.sum(kind => events.count(it => it == :bumped(line, kind))) == cabin.bumps
-    expect events.count(it => it == :arrived(line)) == 1
+    expect Kind.all.sum(kind => seen.events.count(it => it == :bumped(line, kind))) == cabin.bumps
+    expect seen.events.count(it => it == :arrived(line)) == 1
+    cleared = seen.passed.filter(it => it.0 == line and not seen.touched.has(it))
     for kind in Kind.all {
-      expect events.count(it => it == :bumped(line, kind) or it == :cleared(line, kind))
+      expect seen.events.count(it => it == :bumped(line, kind))
+          + cleared.count(it => it.1.kind == kind)
         == race.course.legs[0].obstacles.count(it => it.kind == kind)
     }
   }
