@@ -9,10 +9,11 @@ import ./obstacle { Kind, Obstacle, touches }
 import ./storm { is_beat, ticks_per_beat }
 import ./swing { degree }
 
-part bump_claims, delay_claims, enough_hail, finish_claims, hail_claims
+// The steps of a tick.
+part race/driving, race/hailfall, race/wind, race/delays
 
-// Storms that are further than this from every cabin are out of sight, and aren't simulated.
-pub const storm_horizon = 2000 * px
+// What a tick promises.
+part race/bump_claims, race/delay_claims, race/enough_hail, race/finish_claims, race/hail_claims
 
 pub type Event =
   | bumped(Line, Kind)
@@ -20,9 +21,6 @@ pub type Event =
   | sprinkled(from: Line, onto: Kind)
   | delayed(giver: Line, victim: Line)
   | arrived(Line)
-
-// Where a tick leaves a stone. `at` is a position in the list of cabins.
-pub type Fate = caught(at: Int) | stopped_by(Kind) | reached_street | still_falling
 
 pub data Arrival { line: Line, tick: Int }
 
@@ -145,258 +143,4 @@ pub fn Race.step(edit self, controls: [Controls]) -> List<Event> {
   prove places_fairly(old self, self)
   @judge_delays(edit events)
   events
-}
-
-fn Race.drive_all(edit self, controls: [Controls], edit events: List<Event>) {
-  require controls.size == @cabins.size
-  claim every at, wanted in controls { is_bumped_fairly(old self, self, at, wanted) }
-  claim every cabin in old @cabins { remembers_touches(old self, self, cabin) }
-  claim every at, was in old @cabins {
-    @cabins[at].heap == was.heap and 0 <= @cabins[at].x - was.x <= 10 * px
-  }
-
-  claim every at, was in old @cabins { keeps_lingering(was, @cabins[at], controls[at], @course) }
-  claim every at, was in old @cabins { @cabins[at].swing == was.swing }
-  claim every at, was in old @cabins { notes_its_stall(was, @cabins[at], @course) }
-  claim @arrivals.size >= old @arrivals.size and @arrivals[..old @arrivals.size] == old @arrivals
-  claim every arrival in @arrivals[old @arrivals.size..] { arrival.tick == @tick }
-  claim every event in events {
-    (old events).has(event) or event is :bumped(_, _) | :arrived(_)
-  }
-
-  claim every at, wanted in controls { is_slowed_fairly(old self, self, at, wanted, @tick) }
-
-  for at, wanted in controls {
-    invariant every done in 0..at { is_bumped_fairly(old self, self, done, controls[done]) }
-    invariant every done in 0..at { remembers_touches(old self, self, (old @cabins)[done]) }
-    invariant every done in 0..at {
-      is_slowed_fairly(old self, self, done, controls[done], @tick)
-    }
-
-    invariant every next in at..@cabins.size { is_left_alone(old self, self, next) }
-
-    @drive(at, wanted, edit events)
-  }
-}
-
-fn Race.drive(edit self, at: Int, controls: Controls, edit events: List<Event>) {
-  // Whatever a cabin runs into, no cabin loses any hail or any ground.
-  claim @cabins.size == old @cabins.size
-  claim every i, before in old @cabins {
-    @cabins[i].heap == before.heap and @cabins[i].x >= before.x
-  }
-
-  claim is_bumped_fairly(old self, self, at, controls)
-  claim remembers_touches(old self, self, (old @cabins)[at])
-  claim is_slowed_fairly(old self, self, at, controls, @tick)
-  claim every other in 0..@cabins.size { other == at or is_left_alone(old self, self, other) }
-
-  line = @cabins[at].line
-  is_delayed = @ledger.slowing(line, @tick) is not none
-  if @arrival_tick(line) is not none {
-    // The winner rolls furthest along the platform, to leave room for the rest.
-    stop = @course.finish() + (520 - 100 * @place(line)) * px
-    roll_in(edit @cabins[at], stop, is_delayed)
-    return
-  }
-
-  blocker = @course.blocker(@cabins[at])
-  if blocker is some(obstacle) and not @collisions.has((line, obstacle)) {
-    @collisions.push((line, obstacle))
-    @cabins[at].bump()
-    events.push(:bumped(line, obstacle.kind))
-  }
-
-  @cabins[at].travel(controls.pace, blocker is not none, is_delayed: is_delayed)
-  if @cabins[at].x >= @course.finish() {
-    @arrivals.push(Arrival { line, tick: @tick })
-    events.push(:arrived(line))
-  }
-}
-
-// Of the cabins that cross the line in one tick, the one that's furthest past it comes first.
-fn Race.judge_finish(edit self, already_placed: Int) {
-  newcomers = @arrivals[already_placed..].sorted_by(it => -@cabin(it.line).x)
-  @arrivals.truncate(already_placed)
-  @arrivals.append(newcomers)
-}
-
-fn roll_in(edit cabin: Cabin, stop: Int, is_delayed: Bool) {
-  if cabin.x >= stop {
-    cabin.park()
-  } else {
-    pace = if stop - cabin.x > 40 * px { Pace.cruise } else { Pace.linger }
-    cabin.travel(pace, false, is_delayed: is_delayed)
-  }
-}
-
-fn Race.rock_all(edit self, controls: [Controls]) {
-  require controls.size == @cabins.size
-  claim @stones.size >= old @stones.size and @stones[..old @stones.size] == old @stones
-  claim every at, was in old @cabins {
-    lost = was.heap.size - @cabins[at].heap.size
-    0 <= lost <= 1 and spills(@stones, was.line) == spills(old @stones, was.line) + lost
-  }
-
-  claim every at, was in old @cabins {
-    if @cabins[at].swing.is_steady() { @cabins[at].heap == was.heap }
-  }
-
-  claim every at, was in old @cabins {
-    if was.swing.is_steady() and controls[at].lean == :upright {
-      @cabins[at].swing.is_steady() and @cabins[at].heap == was.heap
-    }
-  }
-
-  for at, wanted in controls { @rock(at, wanted) }
-}
-
-fn Race.rock(edit self, at: Int, controls: Controls) {
-  // Whatever leaves a roof goes into the air.
-  claim carried(@cabins) + @stones.size == old (carried(@cabins) + @stones.size)
-
-  if @cabins[at].rock(controls.lean) { @stones.push(spilled_from(@cabins[at], @tick)) }
-}
-
-fn Race.release_hail(edit self) {
-  claim every cabin in @cabins { is_hailed_on(cabin.x, @course, @tick, @stones) }
-  claim every cabin in @cabins {
-    spills(@stones, cabin.line) == spills(old @stones, cabin.line)
-  }
-
-  near =
-    @course.legs.filter(leg => @cabins.any(it => (it.x - leg.storm.from).abs() < storm_horizon))
-  fresh = near.flat_map(leg => leg.storm.stones_at(@tick))
-  @hailed += fresh.size
-  @stones.append(fresh)
-}
-
-fn Race.let_hail_fall(edit self, edit events: List<Event>) {
-  claim only_gains_hail(old @cabins, @cabins)
-  claim followed(@flights) == old @stones and @stones == still_falling(@flights)
-  claim every flight in @flights { fell_fairly(@course, old @cabins, @cabins, flight) }
-  claim every flight in @flights { is_reported(flight, events) }
-  claim every flight in @flights { remembers_tops(@course, flight) }
-  claim every event in events {
-    (old events).has(event) or is_no_false_alarm(event, @flights)
-  }
-
-  claim showers(events, @tick) == showers(old events, @tick) + caught_spills(@flights, @tick)
-  claim every event in events { (old events).has(event) or event is not :delayed(_, _) }
-  claim every at, was in old @cabins {
-    @cabins[at].heap.size == was.heap.size + catches(@flights, at)
-  }
-
-  var falling = List<Stone>()
-  @flights = proof_only([])
-  for i, before in @stones {
-    invariant @hailed == carried(@cabins) + @stones.size - i + falling.size + @grounded
-    invariant only_gains_hail(old @cabins, @cabins)
-    invariant followed(@flights) == @stones[..i] and falling == still_falling(@flights)
-    invariant every flight in @flights { fell_fairly(@course, old @cabins, @cabins, flight) }
-    invariant every flight in @flights { is_reported(flight, events) }
-    invariant every flight in @flights { remembers_tops(@course, flight) }
-    invariant every event in events {
-      (old events).has(event) or is_no_false_alarm(event, @flights)
-    }
-
-    invariant showers(events, @tick) == showers(old events, @tick) + caught_spills(@flights, @tick)
-    invariant every at, was in old @cabins {
-      @cabins[at].heap.size == was.heap.size + catches(@flights, at)
-    }
-
-    var stone = before.moved()
-    if @course.top_below(before) is some(top) { stone.last_over = top }
-    fate = settle(stone, @course, edit @cabins)
-    if fate == :still_falling { falling.push(stone) }
-    if fate is :stopped_by(_) | :reached_street { @grounded += 1 }
-    if news_of(stone, fate) is some(event) { events.push(event) }
-    @flights = proof_only(@flights + [Flight { from: before, to: stone, fate }])
-  }
-
-  @stones = falling
-}
-
-// Tries a stone on the roofs, then on the obstacles, and then on the street.
-fn settle(stone: Stone, course: Course, edit cabins: List<Cabin>) -> Fate {
-  if stone.land(edit cabins) is some(at) { return :caught(at) }
-  if course.landing_place(stone) is some(kind) { return :stopped_by(kind) }
-  if stone.depth >= ground_depth { :reached_street } else { :still_falling }
-}
-
-fn news_of(stone: Stone, fate: Fate) -> Event? {
-  :roof(from) = stone.source else return none
-  match fate {
-    :caught(at) => :showered(from, Line.all[at])
-    :stopped_by(kind) if stone.last_over is some(top) and top.spans(stone.x) =>
-      :sprinkled(from, kind)
-    else => none
-  }
-}
-
-// A rival who stayed overhead could keep nearly all of a storm's hail off a cabin. So a cabin
-// that's loading is sure of one stone a beat, and the wind blows it in if it hasn't fallen. An open
-// roof catches three times that. A cabin that's rocking is light by choice, and gets no help.
-fn Race.blow_hail_in(edit self) {
-  claim only_gains_hail(old @cabins, @cabins)
-  claim every at in 0..@cabins.size { gets_its_share(old self, self, at) }
-  claim every at, was in old @cabins { was.swing.is_steady() or @cabins[at].heap == was.heap }
-
-  if not is_beat(@tick) { return }
-  for at in 0..@cabins.size {
-    load = @cabins[at].load()
-    @shares[at] = if @course.is_loading(@cabins[at]) { min(@shares[at], load) + 1 } else { 0 }
-    if load < min(@shares[at], capacity) and @cabins[at].swing.is_steady() {
-      @cabins[at].receive(:sky)
-      @hailed += 1
-    }
-  }
-}
-
-fn Race.count_deliveries(edit self, events: [Event]) {
-  for event in events {
-    if event is :showered(from, _) and @arrival_tick(from) is none {
-      @deliveries.get_or_insert(from, 0) += 1
-    }
-  }
-}
-
-// All of a tick's stones are counted first, so the order in which they landed doesn't matter.
-fn Race.judge_delays(edit self, edit events: List<Event>) {
-  // Giving a delay takes no hail, ground or dignity from anyone.
-  claim identical(self, Race { ..old self, ledger: @ledger })
-  claim @ledger.hits
-    == (old @ledger.hits + showers(old events, @tick)).filter(hit => counts_now(old self, hit))
-  claim delays_fairly(old self, self)
-  claim if (old events).all(it => it is not :delayed(_, _)) {
-    reports_delays(old self, self, events)
-  }
-
-  claim events
-    == old events + new_delays(old self, self).map(it => Event.delayed(it.giver, it.victim))
-
-  hits = (@ledger.hits + hits_in(events, @tick)).filter(hit => @counts(hit))
-  for delay in @ledger.judge(hits, @tick) { events.push(:delayed(delay.giver, delay.victim)) }
-}
-
-// A stop isn't a bump, so stones count on a cabin that's at rest by choice.
-fn Race.counts(self, hit: Hit) -> Bool {
-  claim result == counts_now(self, hit)
-
-  @tick - hit.tick < counting_ticks
-    and @arrival_tick(hit.from) is none
-    and @arrival_tick(hit.onto) is none
-    and not @cabin(hit.onto).was_stalled
-    and not @ledger.spares(hit.onto, @tick)
-}
-
-fn hits_in(events: [Event], tick: Int) -> List<Hit> {
-  claim result == showers(events, tick)
-
-  var hits = List<Hit>()
-  for event in events {
-    if event is :showered(from, onto) { hits.push(Hit { from, onto, tick }) }
-  }
-
-  hits
 }
