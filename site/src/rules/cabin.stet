@@ -63,6 +63,11 @@ pub spec fn Cabin.differs_only_in_heap(self, other: Cabin) -> Bool {
   identical(self, Cabin { ..other, heap: @heap })
 }
 
+pub spec fn Cabin.is_just_bumped(self, was: Cabin) -> Bool {
+  @bumps == was.bumps + 1
+    and identical(self, Cabin { ..was, speed: 0, stall: 2 * 60, bumps: @bumps })
+}
+
 pub fn Cabin.sag(self) -> Int { @load() * sag_per_stone }
 
 // The depth at which the cabin grips its cable.

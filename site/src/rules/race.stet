@@ -10,7 +10,7 @@ import ./storm { is_beat, ticks_per_beat }
 import ./swing { degree }
 
 // The steps of a tick.
-part race/driving, race/hailfall, race/wind, race/delays
+part race/bumps, race/travel, race/finish, race/hailfall, race/wind, race/delays
 
 // What a tick promises.
 part race/bump_claims, race/delay_claims, race/enough_hail, race/finish_claims, race/hail_claims
@@ -113,9 +113,8 @@ pub fn Race.step(edit self, controls: [Controls]) -> List<Event> {
 
   var events = List<Event>()
   @tick += 1
-  already_placed = @arrivals.size
-  @drive_all(controls, edit events)
-  @judge_finish(already_placed)
+  @bump_cabins(edit events)
+  @move_cabins(controls, edit events)
   prove every at, was in old @cabins { roof_of(@cabins[at]) >= roof_of(was) - px / 2 } by {
     cables_are_gentle(was.line, was.x, @cabins[at].x)
   }

@@ -44,6 +44,36 @@ pub spec fn remembers_touches(before: Race, after: Race, cabin: Cabin) -> Bool {
   }
 }
 
+// The rest is for the proofs.
+
+// The first half of is_bumped_fairly, before any cabin has moved.
+spec fn takes_its_bump(before: Race, after: Race, at: Int) -> Bool {
+  require 0 <= at < before.cabins.size
+
+  (was, now) = (before.cabins[at], after.cabins[at])
+  if before.is_running_into_something(was) { now.is_just_bumped(was) } else { identical(now, was) }
+}
+
+// The second half, once the bumps have been given.
+spec fn keeps_moving(was: Cabin, now: Cabin, controls: Controls, course: Course) -> Bool {
+  if was.x < course.finish() {
+    now.was_stalled == (was.stall > 0)
+      and if was.stall > 0 {
+        now.stall == was.stall - 1 and now.x == was.x
+      } else {
+        now.stall == 0 and (now.x > was.x or (controls.pace == :stop and now.x == was.x))
+      }
+  }
+}
+
+spec fn only_travels(was: Cabin, now: Cabin) -> Bool {
+  now.line == was.line
+    and now.heap == was.heap
+    and now.swing == was.swing
+    and now.bumps == was.bumps
+    and 0 <= now.x - was.x <= 10 * px
+}
+
 spec fn is_left_alone(before: Race, after: Race, at: Int) -> Bool {
   require 0 <= at < before.cabins.size
 
