@@ -9,11 +9,11 @@ import ./obstacle { Kind, Obstacle, touches }
 import ./storm { is_beat, ticks_per_beat }
 import ./swing { degree }
 
-// The steps of a tick.
+// The steps of a tick, which `Race.step` lists in order.
 part race/bumps, race/travel, race/finish, race/hailfall, race/wind, race/delays
 
-// What a tick promises.
-part race/bump_claims, race/delay_claims, race/enough_hail, race/finish_claims, race/hail_claims
+// What a tick promises, spelled out.
+part race/bump_claims, race/hail_claims, race/delay_claims, race/finish_claims, race/enough_hail
 
 pub type Event =
   | bumped(Line, Kind)
@@ -79,67 +79,28 @@ pub fn Race.place(self, line: Line) -> Int {
   1 + (@standings().find(line) else panic("every line is in the race"))
 }
 
-// Plays one tick. `controls` has an item for each cabin.
+// Plays one tick. `controls` has an item for each cabin. Each file named below is in race/.
 pub fn Race.step(edit self, controls: [Controls]) -> List<Event> {
   require controls.size == @cabins.size
   claim @tick == old @tick + 1 and identical(@course, old @course)
-
-  // The rules about bumps are spelled out in bump_claims.stet.
-  claim every at, wanted in controls { is_bumped_fairly(old self, self, at, wanted) }
-  claim every cabin in old @cabins { remembers_touches(old self, self, cabin) }
-
-  // Those about falling stones are in hail_claims.stet.
-  claim follows_every_stone(old self, self)
-  claim every flight in @flights { ends_fairly(old self, self, flight) }
-  claim every flight in @flights { never_slips_through(old self, self, flight) }
-  claim every flight in @flights { is_reported(flight, result) }
-  claim every event in result { is_no_false_alarm(event, @flights) }
-  claim every flight in @flights { remembers_tops(@course, flight) }
-  claim every at in 0..@cabins.size { accounts_for_heap(old self, self, at) }
-  claim every at in 0..@cabins.size { sheds_in_peace(old self, self, at) }
-  claim every cabin in @cabins { is_hailed_on(cabin.x, @course, @tick, followed(@flights)) }
-
-  // Those about delays are in delay_claims.stet.
-  claim counts_fairly(old self, self)
-  claim delays_fairly(old self, self)
-  claim reports_delays(old self, self, result)
-  claim every at, wanted in controls { is_slowed_fairly(old self, self, at, wanted, @tick) }
-
-  // The order of arrival is in finish_claims.stet.
-  claim places_fairly(old self, self)
-
-  // enough_hail.stet adds this up over a whole storm.
-  claim every at, wanted in controls { rewards_patience(old self, self, at, wanted) }
+  claim keeps_bump_rules(old self, self, controls)           // bump_claims.stet
+  claim keeps_hail_rules(old self, self, result)             // hail_claims.stet
+  claim keeps_delay_rules(old self, self, controls, result)  // delay_claims.stet
+  claim places_fairly(old self, self)                        // finish_claims.stet
+  claim keeps_loading_rules(old self, self, controls)        // enough_hail.stet
 
   var events = List<Event>()
   @tick += 1
-  @bump_cabins(edit events)
-  @move_cabins(controls, edit events)
-  prove every at, was in old @cabins { roof_of(@cabins[at]) >= roof_of(was) - px / 2 } by {
-    cables_are_gentle(was.line, was.x, @cabins[at].x)
-  }
+  @bump_cabins(edit events)            // bumps.stet
+  @move_cabins(controls, edit events)  // travel.stet and finish.stet
+  @rock_cabins(controls)               // hailfall.stet
+  @release_hail()                      // hailfall.stet
+  @let_hail_fall(edit events)          // hailfall.stet
+  @blow_hail_in()                      // wind.stet
+  @count_deliveries(events)            // hailfall.stet
 
-  @rock_all(controls)
-  @release_hail()
-  @let_hail_fall(edit events)
-  prove every at in 0..@cabins.size { blown_onto(old self, self, at) == 0 }
-  prove every cabin in @cabins {
-    if cabin.swing.is_steady() { spilled_by(old self, self, cabin.line) == 0 }
-  }
-
-  @blow_hail_in()
-  prove every at, was in old @cabins {
-    if was.swing.is_steady() and controls[at].lean == :upright {
-      @cabins[at].swing.is_steady() and @cabins[at].heap.size >= was.heap.size
-    }
-  }
-
-  @count_deliveries(events)
-  prove showers(events, @tick) == caught_spills(@flights, @tick)
-  prove every at, was in old @cabins { notes_its_stall(was, @cabins[at], @course) }
-  prove every hit: Hit { counts_now(self, hit) == still_counts(old self, self, hit) }
-  prove every event in events { event is not :delayed(_, _) }
-  prove places_fairly(old self, self)
-  @judge_delays(edit events)
+  // The last step knows only the race as it now stands, while its rule speaks of the whole tick.
+  prove is_ready_to_judge(old self, self, events)
+  @judge_delays(edit events)  // delays.stet
   events
 }

@@ -1,6 +1,13 @@
 // What a tick of the race promises about bumps. None of this runs.
 part of race
 
+pub spec fn keeps_bump_rules(before: Race, after: Race, controls: [Controls]) -> Bool {
+  require controls.size == before.cabins.size
+
+  (every at, wanted in controls { is_bumped_fairly(before, after, at, wanted) })
+    and every cabin in before.cabins { remembers_touches(before, after, cabin) }
+}
+
 // The cabin is touching an obstacle that hasn't bumped it yet.
 pub spec fn Race.is_running_into_something(self, cabin: Cabin) -> Bool {
   any leg in @course.legs {

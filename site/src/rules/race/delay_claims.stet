@@ -2,6 +2,20 @@
 // that a slip in one of the code's can't change the promise too.
 part of race
 
+pub spec fn keeps_delay_rules(
+  before: Race,
+  after: Race,
+  controls: [Controls],
+  events: [Event],
+) -> Bool {
+  require controls.size == before.cabins.size
+
+  counts_fairly(before, after)
+    and delays_fairly(before, after)
+    and reports_delays(before, after, events)
+    and every at, wanted in controls { is_slowed_fairly(before, after, at, wanted, after.tick) }
+}
+
 // The spilled stones that really came down on a roof in these flights.
 pub spec fn caught_spills(flights: [Flight], tick: Int) -> [Hit] {
   flights.flat_map(flight => match (flight.to.source, flight.fate) {
@@ -102,6 +116,8 @@ spec fn counts_now(race: Race, hit: Hit) -> Bool {
     and has_had_respite(race.ledger.delays, hit.onto, race.tick)
 }
 
-spec fn notes_its_stall(was: Cabin, now: Cabin, course: Course) -> Bool {
-  if now.x < course.finish() { now.was_stalled == is_held_by_bump(was, now) }
+// The events tell of just the spills that were caught, and each cabin knows if it has stood still.
+spec fn is_ready_to_judge(before: Race, now: Race, events: [Event]) -> Bool {
+  showers(events, now.tick) == caught_spills(now.flights, now.tick)
+    and every hit: Hit { counts_now(now, hit) == still_counts(before, now, hit) }
 }

@@ -51,6 +51,13 @@ pub spec fn Race.share_in_hand(self, at: Int) -> Int {
   min(@shares[at], @cabins[at].heap.size)
 }
 
+// `linger_through` adds this up over a whole storm.
+pub spec fn keeps_loading_rules(before: Race, after: Race, controls: [Controls]) -> Bool {
+  require controls.size == before.cabins.size
+
+  every at, wanted in controls { rewards_patience(before, after, at, wanted) }
+}
+
 // What a tick promises the cabin at `at`. If it stays upright it spills nothing, and then each beat
 // that it spends loading adds to its share. If it lingers or stops, it stays that slow.
 pub spec fn rewards_patience(before: Race, after: Race, at: Int, controls: Controls) -> Bool {

@@ -4,6 +4,20 @@ part of race
 // What became of one stone in a tick.
 pub data Flight { from: Stone, to: Stone, fate: Fate }
 
+pub spec fn keeps_hail_rules(before: Race, after: Race, events: [Event]) -> Bool {
+  follows_every_stone(before, after)
+    and every flight in after.flights { ends_fairly(before, after, flight) }
+    and every flight in after.flights { never_slips_through(before, after, flight) }
+    and every flight in after.flights { is_reported(flight, events) }
+    and every event in events { is_no_false_alarm(event, after.flights) }
+    and every flight in after.flights { remembers_tops(after.course, flight) }
+    and every at in 0..after.cabins.size { accounts_for_heap(before, after, at) }
+    and every at in 0..after.cabins.size { sheds_in_peace(before, after, at) }
+    and every cabin in after.cabins {
+      is_hailed_on(cabin.x, after.course, after.tick, followed(after.flights))
+    }
+}
+
 // The tick followed every stone that was in the air, and those still falling are in the air now.
 pub spec fn follows_every_stone(before: Race, after: Race) -> Bool {
   stones = followed(after.flights)

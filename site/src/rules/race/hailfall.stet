@@ -8,7 +8,7 @@ pub const storm_horizon = 2000 * px
 // Where a tick leaves a stone. `at` is a position in the list of cabins.
 pub type Fate = caught(at: Int) | stopped_by(Kind) | reached_street | still_falling
 
-fn Race.rock_all(edit self, controls: [Controls]) {
+fn Race.rock_cabins(edit self, controls: [Controls]) {
   require controls.size == @cabins.size
   claim @stones.size >= old @stones.size and @stones[..old @stones.size] == old @stones
   claim every at, was in old @cabins {

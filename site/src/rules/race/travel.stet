@@ -14,6 +14,10 @@ fn Race.move_cabins(edit self, controls: [Controls], edit events: List<Event>) {
   claim every at, wanted in controls { is_slowed_fairly(old self, self, at, wanted, @tick) }
   claim every at, was in old @cabins { keeps_lingering(was, @cabins[at], controls[at], @course) }
   claim places_fairly(old self, self)
+  claim every at, was in old @cabins { roof_of(@cabins[at]) >= roof_of(was) - px / 2 } by {
+    cables_are_gentle(was.line, was.x, @cabins[at].x)
+  }
+
   claim every event in events { (old events).has(event) or event is :arrived(_) }
 
   for at, wanted in controls {
