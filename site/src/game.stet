@@ -47,7 +47,6 @@ pub fn start(chosen: Route) {
 }
 
 pub fn show_menu() {
-  levers.release_all()
   @race = Race(@route.course(0))
   @phase = :menu
   @is_paused = false
@@ -56,15 +55,6 @@ pub fn show_menu() {
 pub fn pause() { @is_paused = @is_driving }
 
 pub fn resume() { @is_paused = false }
-
-// A key that's let go in another window is never reported, so this lets go of them all.
-task pause_when_away {
-  loop {
-    await Window.wait_for(["blur", "visibilitychange"])
-    levers.release_all()
-    pause()
-  }
-}
 
 task keep_time {
   run while not @is_paused
@@ -116,6 +106,5 @@ fn play_race() {
 fn arrive() {
   @phase = :arrived
   @verdict = records.submit(@route, @race.tick)
-  levers.release_all()
   sound.fanfare()
 }

@@ -1,5 +1,5 @@
-// The player's five levers, and the keys and fingers that are holding them.
-import browser
+// The player's five levers, and the keys and fingers that are holding them. Only input.stet
+// holds a lever or lets one go.
 import ./rules/cabin { Controls }
 
 pub table Lever | label: Str {
@@ -8,16 +8,6 @@ pub table Lever | label: Str {
   linger        | "Linger"
   hurry         | "Hurry"
   stop          | "Stop"
-}
-
-// Keys go by their place, so that W, A, S and D are a cross on any keyboard.
-pub table lever_for(key_code: Str) -> Lever? {
-  "ArrowLeft" or "KeyA"  => :back
-  "ArrowRight" or "KeyD" => :forward
-  "ArrowDown" or "KeyS"  => :linger
-  "ArrowUp" or "KeyW"    => :hurry
-  "Space"                => :stop
-  else                   => none
 }
 
 pub type Hand = key(code: Text) | pointer(id: Int)
@@ -34,14 +24,7 @@ pub fn hold(take hand: Hand, lever: Lever) {
   if not @holds.any(it => it.hand == hand) { @holds.push(Hold { hand, lever }) }
 }
 
-fn release(hand: Hand) { @holds.retain(it => it.hand != hand) }
-
-// The window hears a release even if a dialog has since covered the pad or taken the keys.
-pub fn hear_releases() {
-  window.on_keyup(event => release(:key(event.code)), capture: true)
-  window.on_pointerup(event => release(:pointer(event.pointer_id)), capture: true)
-  window.on_pointercancel(event => release(:pointer(event.pointer_id)), capture: true)
-}
+pub fn release(hand: Hand) { @holds.retain(it => it.hand != hand) }
 
 pub fn release_all() { @holds = [] }
 

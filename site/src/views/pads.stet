@@ -1,5 +1,6 @@
 // The levers on the screen. They're for fingers, and they also light up to show which keys do what.
 import icons { Icon }
+import ../input { LeverButton }
 import ../levers { Lever }
 
 pub view Pads() {
@@ -14,17 +15,9 @@ pub view Pads() {
   </div>
 }
 
-// The empty handler makes the pad follow its pointer, so that a release anywhere is reported.
 view Pad(lever: Lever, children: view()) {
-  <button
-    class="plain panel"
-    tabindex="-1"
-    aria-pressed={levers.is_held(lever)}
-    on.pointerdown={if event.button == 0 { levers.hold(:pointer(event.id), lever) }}
-    on.pointermove={}
-    on.contextmenu.prevent={}
-  >
+  <LeverButton lever={lever} class="plain panel" tabindex="-1">
     children()
     {lever.label}
-  </button>
+  </LeverButton>
 }

@@ -210,6 +210,17 @@ test "starting again from a pause keeps a key held, and going back to the menu d
   expect held(tab) == ""
 }
 
+test "arriving lets go of a key that's still down" {
+  set_time_limit(120s)
+  tab = open_game()
+  tab.resize(390, 440)
+  board(tab)
+  tab.key_down("up")
+  wait_for(tab, ".verdict", "Your dignity")
+  tab.press("enter")
+  expect text_of(tab, ".clock") == "0:00.0" and held(tab) == ""
+}
+
 // Ways to hold a lever. A key has a name, and the rest are on the lever's pad.
 table Grip | lever: Lever | key: Str {
   space    | :stop        | "space"
