@@ -2,7 +2,8 @@
 //
 // A driving key holds its lever from when it goes down, in a race or in a pause, and so does a
 // pointer on a pad. The lever is let go when that key or pointer comes up. All of them are let go
-// when the player leaves the window, arrives or goes back to the menu.
+// when the player leaves the window, arrives or goes back to the menu. A press that was meant for
+// a lever may then land on the results, and settling.stet says which of those are ignored.
 import browser
 import widgets/shortcuts
 import ./game
