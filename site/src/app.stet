@@ -22,6 +22,6 @@ view Page() {
     }
     if game.countdown is some(count) { <p class="countdown"><Chalked text="{count}"/></p> }
     if game.is_paused { <Pause/> }
-    if game.phase == :arrived { <Arrivals/> }
+    if game.phase is :arrived(outcome) { <Arrivals outcome={outcome}/> }
   </main>
 }

@@ -14,7 +14,7 @@ const longest_frame_ms = 250.0
 const ticks_per_count = 40
 
 // Behind the menu, a race drives itself.
-pub type Phase = menu | counting(ticks_left: Int) | racing | arrived
+pub type Phase = menu | counting(ticks_left: Int) | racing | arrived(records.Outcome)
 
 pub var phase = Phase.menu
 pub var is_paused = false
@@ -22,7 +22,6 @@ pub var route = Route.commute
 pub var race = Race(Route.commute.course(0))
 pub var announcer = Announcer(0)
 pub var next_step = Advice.carry_on
-pub var verdict = records.Verdict.no_record
 
 // The part of a tick that has passed since the last one was played.
 pub var lag = 0.0
@@ -76,7 +75,7 @@ fn play_tick() {
     :menu => play_demonstration()
     :counting(ticks) => count_down(ticks)
     :racing => play_race()
-    :arrived => _ = @race.step(pilot.field(@race, none))
+    :arrived(_) => _ = @race.step(pilot.field(@race, none))
   }
 }
 
@@ -104,7 +103,6 @@ fn play_race() {
 }
 
 fn arrive() {
-  @phase = :arrived
-  @verdict = records.submit(@route, @race.tick)
+  @phase = :arrived(records.submit(@route, @race.tick))
   sound.fanfare()
 }

@@ -13,8 +13,11 @@ live saved = storage.slot("records", Records {}, shows_notice: false)
 
 pub fn best(route: Route) -> Int? { Int(try @saved.value.best_ticks.get(route.name)) }
 
-// How a run compares with the route's saved time.
-pub type Verdict = first_time | new_best | no_record
+// How a run compares with the route's saved time. An untimed one has no time that can be kept.
+pub type Verdict = untimed | first_time | new_best | not_faster
+
+// `has_failed_to_save` is true only if this run set a time, and the browser wouldn't keep it.
+pub data Outcome { verdict: Verdict, has_failed_to_save: Bool = false }
 
 fn judge(time: Int, record: Int?) -> Verdict {
   // Praise is for beating a saved time, and for nothing else.
@@ -22,21 +25,18 @@ fn judge(time: Int, record: Int?) -> Verdict {
   claim (result == :first_time) == (record is none)
 
   best_time = record else return :first_time
-  if time < best_time { :new_best } else { :no_record }
+  if time < best_time { :new_best } else { :not_faster }
 }
 
 // Saves the time if it's the first or the best yet.
-pub fn submit(route: Route, time: Int) -> Verdict {
+pub fn submit(route: Route, time: Int) -> Outcome {
+  if not route.is_fixed { return Outcome { verdict: :untimed } }
   verdict = judge(time, best(route))
+  if verdict == :not_faster { return Outcome { verdict } }
 
-  // No two unscheduled services take the same course, so their times can't be compared.
-  if route == :unscheduled or verdict == :no_record { return :no_record }
-  ticks = Ticks.of(time) else return :no_record
+  ticks = Ticks.of(time) else return Outcome { verdict: :untimed }
   @saved.change(
     it => it.best_ticks[route.name] = min(ticks, it.best_ticks.get(route.name) else ticks)
   )
-  verdict
+  Outcome { verdict, has_failed_to_save: @saved.has_failed }
 }
-
-// Whether the latest run, which got this verdict, had a time to save and it couldn't be saved.
-pub fn is_unsaved(verdict: Verdict) -> Bool { verdict != :no_record and @saved.has_failed }

@@ -3,11 +3,12 @@ import random
 import ./course { Course }
 import ./leg { HighKind, Layout, LowKind }
 
-pub table Route | title: Str            | terminus: Str | blurb: Str {
-  commute       | "The Morning Commute" | "Central"     | "Short and forgiving"
-  match_day     | "Match Day"           | "Miraflores"  | "Three pitches, one band"
-  gran_poder    | "Gran Poder"          | "Irpavi"      | "Long, low and narrow"
-  unscheduled   | "Unscheduled Service" | "Somewhere"   | "Different every time"
+// A fixed route has the same course every time, so it can be ridden again and its times compared.
+pub table Route | title: Str            | terminus: Str | is_fixed: Bool | blurb: Str {
+  commute       | "The Morning Commute" | "Central"     | true           | "Short and forgiving"
+  match_day     | "Match Day"           | "Miraflores"  | true           | "Three pitches, one band"
+  gran_poder    | "Gran Poder"          | "Irpavi"      | true           | "Long, low and narrow"
+  unscheduled   | "Unscheduled Service" | "Somewhere"   | false          | "Different every time"
 }
 
 pub fn Route.next(self) -> Route { Route.all.get(Int(self) + 1) else self }

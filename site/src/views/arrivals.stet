@@ -2,7 +2,7 @@
 import fields
 import extra/data_table
 import ../game
-import ../records
+import ../records { Outcome }
 import ../rules/lines { Line }
 import ../rules/script
 import ../rules/wording
@@ -33,31 +33,30 @@ fn row_for(line: Line) -> Row {
   }
 }
 
-pub view Arrivals() {
+pub view Arrivals(outcome: Outcome) {
   <SuddenDialog class="panel arrivals" aria-label="Arrivals" on.close={game.show_menu()}>
     <h2><Chalked text="{wording.ordinal(game.race.place(:red))} into {game.route.terminus}"/></h2>
     <p class="farewell">"“{script.farewell(game.race.place(:red))}”"</p>
     <Board/>
     <p class="verdict">
       "Your dignity is {wording.dignity(game.race.cabin(:red).bumps)}. Your passenger did not look up."
-      if game.verdict == :new_best {
-        " "
-        <b>"Your best time yet!"</b>
-      } else if game.verdict == :first_time {
-        " "
-        <b>"That's the time to beat."</b>
-      } else if records.best(game.route) is some(best) {
-        " Your best is {wording.clock(best)}."
+      match outcome.verdict {
+        :untimed => {}
+        :first_time => { " " <b>"That's the time to beat."</b> }
+        :new_best => { " " <b>"Your best time yet!"</b> }
+        :not_faster => if records.best(game.route) is some(best) {
+          " Your best is {wording.clock(best)}."
+        }
       }
     </p>
-    if records.is_unsaved(game.verdict) {
+    if outcome.has_failed_to_save {
       <p class="unsaved"><Chalked text="This time couldn't be saved."/></p>
     }
     <div class="row">
       <button class="primary" autofocus on.click={game.start(game.route.next())}>
         "Next: {game.route.next().title}"
       </button>
-      if game.route.next() != game.route {
+      if game.route.is_fixed {
         <button on.click={game.start(game.route)}>"Ride again"</button>
       }
       <button on.click={game.show_menu()}>"All routes"</button>
