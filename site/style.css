@@ -126,39 +126,8 @@ dialog .row button {
   border-radius: var(--wobble);
 }
 
-/* The results keep to the right, so that the cabins can be seen coming in. */
-@media (min-width: 900px) {
-  dialog.arrivals { margin-right: calc((100vw - 36rem) / 8); }
-}
-
 @media (max-width: 640px), (max-height: 480px) {
   dialog.panel { --spacing: 2.6px; }
   dialog h2 { font-size: 1.6rem; }
-  dialog :is(th, td, p, p.farewell) { font-size: 0.88rem; }
-  dialog.arrivals table :is(th, td) { padding: 0.25rem 0.3rem; white-space: normal; }
+  dialog p { font-size: 0.88rem; }
 }
-
-/* On a phone held sideways, the rows close up, so that the results don't scroll. */
-@media (max-height: 480px) {
-  dialog.arrivals { max-height: calc(100dvh - 1rem); }
-  dialog.arrivals table :is(th, td) { height: auto; padding-block: 0.15rem; }
-}
-
-@media (max-height: 340px) {
-  dialog.arrivals:has(.unsaved) table :is(th, td) { padding-block: 0; }
-}
-
-@media (max-width: 370px) {
-  dialog.arrivals table :is(th, td) { padding-inline: 0.15rem; font-size: 0.78rem; }
-}
-
-.farewell {
-  color: inherit;
-  font-size: 1.15rem;
-  font-style: italic;
-}
-
-.verdict b, .line-yellow { color: var(--yellow); }
-.unsaved, .line-red { color: var(--red); }
-.line-green { color: var(--green); }
-.line-blue { color: var(--blue); }
