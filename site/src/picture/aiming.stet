@@ -17,14 +17,23 @@ const arrow_drop = 86.0
 // How far the nearest tally mark is from the middle of its cabin.
 const tally_gap = 80.0
 
-pub fn draw(chalk: Chalk, camera: Camera, race: Race, lag: F64) {
+// A tally goes behind its cabin only if that's this far inside the picture. The longest reaches
+// about 150 from the cabin's middle, and the rest clears the slate's frame.
+const tally_room = 170.0
+
+// The tops of the marks are this far below the grip.
+const tally_drop = 72.0
+
+pub fn draw_rings(chalk: Chalk, race: Race, lag: F64) {
   for found in aim.aims(race) {
     grip = grip_of(race.cabin(found.target), lag)
-    turn = F64(if found.side > 0 { 0 } else { 180 }).to_radians()
+    turn = F64(if found.lean == :forward { 0 } else { 180 }).to_radians()
     chalk.stroke(circle(grip.x, grip.y + ring_drop, ring_radius), :red, width: 3.0)
     chalk.at(grip.x, grip.y + arrow_drop, turn: turn, () => stand_out(chalk, arrow, 5.0))
   }
+}
 
+pub fn draw_tallies(chalk: Chalk, camera: Camera, race: Race, lag: F64) {
   for rival in race.cabins {
     count = race.ledger.tally(:red, rival.line)
     if count == 0 { continue }
@@ -32,9 +41,9 @@ pub fn draw(chalk: Chalk, camera: Camera, race: Race, lag: F64) {
     // If there's room, it's on the side away from the player's cabin and the falling stones.
     grip = grip_of(rival, lag)
     behind = grip.x - tally_gap - mark_x(count - 1)
-    fits_behind = rival.x < race.cabin(:red).x and camera.sees(grip.x, -170.0)
+    fits_behind = rival.x < race.cabin(:red).x and grip.x > camera.left + tally_room
     left = if fits_behind { behind } else { grip.x + tally_gap }
-    chalk.at(left, grip.y + 72.0, () => stand_out(chalk, tally(count), 3.4))
+    chalk.at(left, grip.y + tally_drop, () => stand_out(chalk, tally(count), 3.4))
   }
 }
 

@@ -2,6 +2,7 @@ import math { tau }
 import test_tabs { css }
 import ../rules/cabin { Cabin }
 import ../rules/lines { Line, px }
+import ../rules/swing { Tip, tips }
 import ./cabins { below_grip, expect_no_heap_hidden }
 import ./chalk { Point }
 import ./helpers { Replay, marksman }
@@ -16,18 +17,19 @@ fn is_ringed(replay: Replay, line: Line) -> Bool {
     > 18
 }
 
-// The sides on which the arrow on a cabin has barbs.
-fn arrowheads(replay: Replay, line: Line) -> List<Int> {
+// The ways that the arrow on a cabin points, going by where it has barbs.
+fn arrowheads(replay: Replay, line: Line) -> List<Tip> {
   shaft = below_grip(replay.race, line, 86)
-  [1, -1].filter(side => {
-    [-11.0, 11.0].all(down => replay.shows(shaft.x + 12.0 * F64(side), shaft.y + down, :red))
-  })
+  barbs: List<(Tip, F64)> = [(:forward, 12.0), (:back, -12.0)]
+  barbs
+    .filter(((_, x)) => [-11.0, 11.0].all(down => replay.shows(shaft.x + x, shaft.y + down, :red)))
+    .map(it => it.0)
 }
 
 // Any nearer, and the red cabin's own side could be taken for a barb.
-fn is_aiming(race: Race, side: Int) -> Bool {
+fn is_aiming(race: Race, lean: Tip) -> Bool {
   [only] = aim.aims(race) else return false
-  only.side == side and (race.cabin(only.target).x - race.cabin(:red).x).abs() > 55 * px
+  only.lean == lean and (race.cabin(only.target).x - race.cabin(:red).x).abs() > 55 * px
 }
 
 test "the rival that a tip would hit has the only ring, and an arrow that says which way to lean" {
@@ -35,12 +37,12 @@ test "the rival that a tip would hit has the only ring, and an arrow that says w
 
   // On this route, the marksman soon meets a ring for each lean.
   var replay = Replay(:cruise, route: :gran_poder)
-  for side in [-1, 1] {
-    replay.drive_until(marksman, race => is_aiming(race, side))
+  for lean in tips.reversed() {
+    replay.drive_until(marksman, race => is_aiming(race, lean))
     target = aim.aims(replay.race)[0].target
     expect Line.all.filter(line => is_in_view(replay.race, line) and is_ringed(replay, line))
       == [target]
-    expect arrowheads(replay, target) == [side]
+    expect arrowheads(replay, target) == [lean]
     expect expect_no_heap_hidden(replay) > 0
   }
 }

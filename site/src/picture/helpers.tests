@@ -70,8 +70,8 @@ pub fn marksman(race: Race) -> Controls {
   })
 
   controls = if is_loading { Controls { pace: :linger } } else { autopilot(race) }
-  side = aim.aims(race).first()?.side else return controls
-  Controls { ..controls, lean: if side > 0 { :forward } else { :back } }
+  lean = aim.aims(race).first()?.lean else return controls
+  Controls { ..controls, lean }
 }
 
 // The same as play_until, with the controls chosen afresh in each frame.

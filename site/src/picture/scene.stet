@@ -37,7 +37,8 @@ pub fn Scene.draw(self, race: Race, terminus: Str, lag: F64) {
     cabins.draw(@chalk, race.cabins, lag)
     pointers.draw(@chalk, camera, race.cabins, lag)
     signs.draw(@chalk, race, lag)
-    aiming.draw(@chalk, camera, race, lag)
+    aiming.draw_rings(@chalk, race, lag)
+    aiming.draw_tallies(@chalk, camera, race, lag)
 
     // No cabin hides a heap, and nor does any mark beside one.
     cabins.draw_heaps(@chalk, race.cabins, lag)

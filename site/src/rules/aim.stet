@@ -3,7 +3,9 @@ import ./cabin { Cabin, capacity }
 import ./hail { Stone, average_spill, ground_depth }
 import ./lines { Line, ticks_per_second }
 import ./race { Race }
-import ./swing { Lean }
+import ./swing { Lean, Tip, tips }
+
+part aim_claims
 
 // One held lean spills only part of a heap, and this is the smallest of which it spills eight.
 const stones_to_ring = 22
@@ -11,30 +13,7 @@ const stones_to_ring = 22
 // While the gauge asks for a least load, a ring needs this many stones more than that.
 const spare_stones = 20
 
-// `side` is 1 for a lean forward, and -1 for a lean back.
-pub data Aim { target: Line, side: Int }
-
-// The rival has room on its roof and isn't standing or delayed, and neither cabin has arrived.
-pub spec fn is_fair_game(race: Race, line: Line) -> Bool {
-  (player, rival) = (race.cabins[0], race.cabins[Int(line)])
-  line != :red
-    and rival.heap.size < 100
-    and rival.stall == 0
-    and max(player.x, rival.x) < race.course.finish()
-    and every delay in race.ledger.delays { delay.victim != line or race.tick - delay.tick > 120 }
-}
-
-// For each load, how many stones a second's lean spills from upright and still, whichever way
-// spills fewer. Only the claim below reads this.
-const spilled_by_a_lean: List<Int> =
-  List.filled_by(capacity + 1, load => min(spilled(load, :back), spilled(load, :forward)))
-
-fn spilled(load: Int, lean: Lean) -> Int {
-  var cabin = Cabin(:red, 0)
-  for _ in 0..load { cabin.receive(:sky) }
-  for _ in 0..ticks_per_second { _ = cabin.rock(lean) }
-  load - cabin.load()
-}
+pub data Aim { target: Line, lean: Tip }
 
 pub fn aims(race: Race) -> List<Aim> {
   claim result.is_empty() or race.cabins[0].heap.size >= 22
@@ -48,17 +27,17 @@ pub fn aims(race: Race) -> List<Aim> {
   claim result.is_empty() or asked_for == 0 or race.cabins[0].heap.size >= asked_for + 20
 
   player = race.cabin(:red)
+  if player.load() < stones_to_ring { return [] }
   least = race.course.outlook(player)?.loads.least else 0
-  needed = max(stones_to_ring, if least > 0 { least + spare_stones } else { 0 })
-  if player.load() < needed { return [] }
-  [1, -1].filter_map(side => target_on(race, side).map(target => Aim { target, side }))
+  if least > 0 and player.load() < least + spare_stones { return [] }
+  tips.filter_map(lean => target_on(race, lean).map(target => Aim { target, lean }))
 }
 
-fn target_on(race: Race, side: Int) -> Line? {
+fn target_on(race: Race, lean: Tip) -> Line? {
   claim if result is some(line) { is_fair_game(race, line) }
 
   player = race.cabin(:red)
-  var stone = average_spill(player, side), ticks = 0
+  var stone = average_spill(player, lean), ticks = 0
 
   // In a tick, a cabin moves before it spills.
   stone.x += player.speed

@@ -11,7 +11,7 @@ import ./swing { Lean }
 // Here the cables are in the same order as at the station, and the sky is open for a long way.
 const start = -8800 * px
 
-const at_yellow = Aim { target: :yellow, side: 1 }
+const at_yellow = Aim { target: :yellow, lean: :forward }
 
 fn cruising(line: Line, ahead: Int, load: Int) -> Cabin {
   passing(line, start + ahead * px, load, :cruise)
@@ -89,7 +89,7 @@ test "while the gauge asks for a least load, a ring takes twenty stones more tha
 test "while the gauge asks for no least load, a ring takes 22 stones" {
   for (load, rings) in [(8, 0), (21, 0), (22, 1)] {
     race = chase_on(Route.commute.course(0), 1400, load)
-    expect gauge(race) == "at most 44" and target_on(race, 1) == :yellow
+    expect gauge(race) == "at most 44" and target_on(race, :forward) == :yellow
     expect aims(race).size == rings
   }
 }
@@ -122,16 +122,13 @@ test "under a ring, a held lean spills eight in a second, whatever rocking came 
   for _ in 0..120 { _ = red.rock(:upright) }
   for load in 1..=100 {
     red.receive(:sky)
-    for side in [1, -1] {
-      if aims(among([red, cruising(:yellow, side * 80, min(load + 10, 99))])).is_empty() {
+    for lean in tips {
+      if aims(among([red, cruising(:yellow, lean.direction * 80, min(load + 10, 99))])).is_empty() {
         continue
       }
 
       var leaning = copy red
-      for _ in 0..60 {
-        _ = leaning.rock(if side > 0 { :forward } else { :back })
-      }
-
+      for _ in 0..60 { _ = leaning.rock(lean) }
       expect load - leaning.load() >= 8
       rings += 1
     }
@@ -152,21 +149,21 @@ test "a tip with no ring still delays a rival" {
 
 test "each lean has its own ring" {
   race = among([cruising(:red, 0, 50), cruising(:yellow, 80, 59), cruising(:blue, -80, 55)])
-  expect aims(race) == [at_yellow, Aim { target: :blue, side: -1 }]
+  expect aims(race) == [at_yellow, Aim { target: :blue, lean: :back }]
 }
 
 test "the ring goes to the higher of two roofs, unless that's full" {
   for (yellow, green, target) in [(75, 99, Line.yellow), (99, 70, :green), (100, 99, :green)] {
     race =
       among([cruising(:red, 0, 65), cruising(:yellow, 80, yellow), cruising(:green, 80, green)])
-    expect aims(race) == [Aim { target, side: 1 }]
+    expect aims(race) == [Aim { target, lean: :forward }]
   }
 }
 
 test "a standing cabin has no ring, and shelters the one below it" {
   var yellow = loaded(:yellow, start + 110 * px, 59)
   (red, green) = (cruising(:red, 0, 50), cruising(:green, 80, 70))
-  expect aims(among([red, green])) == [Aim { target: :green, side: 1 }]
+  expect aims(among([red, green])) == [Aim { target: :green, lean: :forward }]
   expect aims(among([red, green, yellow])) == [at_yellow]
   yellow.bump()
   expect aims(among([red, green, yellow])) == []
@@ -199,12 +196,12 @@ test "the ring comes back for the first stone that would land after the respite"
 
 // Whether a real race lands an average stone on yellow, if it's `nudge` from where red would tip
 // it.
-fn really_lands(take race: Race, side: Int, paces: [Pace], nudge: Int) -> Bool {
+fn really_lands(take race: Race, lean: Tip, paces: [Pace], nudge: Int) -> Bool {
   red = copy race.cabin(:red)
   stone = Stone {
-    x: red.x + red.speed + side * 39 * px + nudge,
+    x: red.x + red.speed + lean.direction * 39 * px + nudge,
     depth: red.roof_depth() + 16 * px,
-    drift: red.speed + side * 170,
+    drift: red.speed + lean.direction * 170,
     fall: 40,
     source: :roof(:red),
   }
@@ -230,9 +227,9 @@ test "at any speeds, the ring agrees with what a real race does with an average 
       passing(:yellow, start + ahead * px, rival_load, rival_pace),
     ])
 
-    for side in [1, -1] {
-      outcomes = [-8 * px, 8 * px].map(nudge => really_lands(race, side, [pace, rival_pace], nudge))
-      expect outcomes.has(aims(race).has(Aim { target: :yellow, side }))
+    for lean in tips {
+      outcomes = [-8 * px, 8 * px].map(nudge => really_lands(race, lean, [pace, rival_pace], nudge))
+      expect outcomes.has(aims(race).has(Aim { target: :yellow, lean }))
     }
   }
 }

@@ -3,6 +3,7 @@
 import ./cabin { Cabin, Source, carried, floor_drop, half_width }
 import ./lines { px }
 import ./obstacle { Obstacle }
+import ./swing { Tip }
 
 const gravity = 22
 pub const falling_speed = 540
@@ -44,21 +45,20 @@ pub fn spilled_from(cabin: Cabin, tick: Int) -> Stone {
   claim result.depth <= cabin.depth() + floor_drop and (result.x - cabin.x).abs() == half_width
   claim result.source == :roof(cabin.line) and result.last_over is none
 
-  side = if cabin.swing.tilt > 0 { 1 } else { -1 }
+  lean: Tip = if cabin.swing.tilt > 0 { :forward } else { :back }
   drift = scatter(tick, Int(cabin.line), drift_spread)
-  off_the_edge(cabin, side, drift, scatter(tick, 7, fall_spread))
+  off_the_edge(cabin, lean, drift, scatter(tick, 7, fall_spread))
 }
 
-// `side` is 1 for the front of the roof, and -1 for the back.
-pub fn average_spill(cabin: Cabin, side: Int) -> Stone {
-  off_the_edge(cabin, side, drift_spread / 2, fall_spread / 2)
+pub fn average_spill(cabin: Cabin, lean: Tip) -> Stone {
+  off_the_edge(cabin, lean, drift_spread / 2, fall_spread / 2)
 }
 
-fn off_the_edge(cabin: Cabin, side: Int, drift: Int, fall: Int) -> Stone {
+fn off_the_edge(cabin: Cabin, lean: Tip, drift: Int, fall: Int) -> Stone {
   Stone {
-    x: cabin.x + side * half_width,
+    x: cabin.x + lean.direction * half_width,
     depth: cabin.roof_depth() + catching_reach,
-    drift: cabin.speed + side * (40 + drift),
+    drift: cabin.speed + lean.direction * (40 + drift),
     fall,
     source: :roof(cabin.line),
   }

@@ -2,11 +2,17 @@
 
 pub const degree = 1000
 
-pub table Lean | pull: Int {
-  back         | -20 * degree
-  upright      | 0
-  forward      | 20 * degree
+// `direction` is which way along the route it sends a spill.
+pub table Lean | pull: Int    | direction: Int {
+  back         | -20 * degree | -1
+  upright      | 0            | 0
+  forward      | 20 * degree  | 1
 }
+
+// A lean that tips the roof.
+pub type Tip = Lean where it != :upright
+
+pub const tips: [Tip; 2] = [:forward, :back]
 
 // A positive tilt dips the front of the roof.
 pub type Swing { pub readonly tilt: Int = 0, spin: Int = 0, slip: Int = 0 }
