@@ -4,8 +4,8 @@ import ../rules/race { Race }
 import ./area { Area }
 import ./camera { grip_of }
 import ./chalk { Chalk, Point, color_of }
+import ./guides
 import ./lettering
-import ./obstacles
 
 const introduction_ticks = 90
 const noises: List<Text> = ["¡ay!", "¡pum!", "¡zas!", "¡toc!"]
@@ -19,7 +19,7 @@ const noise_area = Area { left: -84.0, top: -53.0, right: 82.0, bottom: 24.0 }
 pub fn draw(chalk: Chalk, race: Race, lag: F64) {
   for cabin in race.cabins {
     grip = grip_of(cabin, lag)
-    if cabin.stall > 0 { draw_noise(chalk, cabin, grip, obstacles.guide_words(race)) }
+    if cabin.stall > 0 { draw_noise(chalk, cabin, grip, guides.word_areas(race)) }
     if race.tick < introduction_ticks {
       strength = 1.0 - F64(race.tick) / F64(introduction_ticks)
       chalk.at(grip.x, grip.y, strength: strength, () => draw_name(chalk, cabin))

@@ -9,6 +9,7 @@ import ./camera { Camera, grip_of }
 import ./captions
 import ./chalk { Chalk }
 import ./city { City }
+import ./guides
 import ./obstacles
 import ./pointers
 import ./signs
@@ -31,7 +32,7 @@ pub fn Scene.draw(self, race: Race, terminus: Str, lag: F64) {
     stations.draw(@chalk, camera, race.course, terminus)
     obstacles.draw(@chalk, camera, race, (F64(race.tick) + lag) / F64(ticks_per_second))
     @city.draw_near(@chalk, camera, race.course)
-    obstacles.draw_guides(@chalk, race)
+    guides.draw(@chalk, race)
     for cabin in reverse race.cabins { cables.draw_cable(@chalk, camera, cabin, lag) }
     weather.draw_hail(@chalk, camera, race.stones, lag)
     cabins.draw(@chalk, race.cabins, lag)

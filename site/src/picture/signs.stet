@@ -5,8 +5,8 @@ import ../rules/race { Race }
 import ./area { Area }
 import ./camera { grip_of }
 import ./chalk { Chalk, Point, box, color_of }
+import ./guides
 import ./lettering
-import ./obstacles
 
 // Measured from the grip, a sign hangs just under the window. The player's is wider, for a clock.
 const board = Area { left: -44.0, top: 104.0, right: 44.0, bottom: 156.0 }
@@ -17,7 +17,7 @@ data Sign { grip: Point, area: Area, strings: List<Area>, giver: Line, clock: Te
 // A sign is let down on its strings if a guide's word or another sign is in the way. A string
 // that would cross one is left out.
 fn signs_in(race: Race, lag: F64) -> List<Sign> {
-  var signs = List<Sign>(), taken = obstacles.guide_words(race)
+  var signs = List<Sign>(), taken = guides.word_areas(race)
   for cabin in race.cabins {
     delay = race.ledger.slowing(cabin.line, race.tick + 1) else continue
     (grip, is_player) = (grip_of(cabin, lag), cabin.line == :red)

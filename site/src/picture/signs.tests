@@ -68,7 +68,7 @@ test "wherever delayed cabins are, their signs are clear of the guide's words an
   }
 
   _ = race.step([Controls {}; 4])
-  var taken = obstacles.guide_words(race)
+  var taken = guides.word_areas(race)
   expect taken.size == 2 and signs_in(race, 0.0).size == race.ledger.delays.size
   for sign in signs_in(race, 0.0) {
     expect not taken.any(
