@@ -1,9 +1,8 @@
 import test_tabs { css }
-import ../rules/cabin { Controls, Source }
-import ../rules/helpers as rule_helpers { loaded }
-import ../rules/hail { Stone }
+import ../rules/cabin { Controls }
+import ../rules/helpers as rule_helpers { drop_on_roof, loaded, stones }
 import ../rules/lines { px }
-import ../rules/race { add_stone, staged }
+import ../rules/race { staged }
 import ../rules/routes { Route }
 import ./cabins { below_grip, expect_no_heap_hidden }
 import ./chalk { Color }
@@ -59,12 +58,9 @@ test "wherever delayed cabins are, their signs are clear of the guide's words an
     loaded(line, (9960 + place) * px, load)
   })
 
-  var race = staged(Route.match_day.course(0), cabins)
-  for cabin in cabins {
-    for i in 0..8 {
-      source = Source.roof(if cabin.line == :red { :blue } else { :red })
-      add_stone(edit race, Stone { x: cabin.x, depth: cabin.roof_depth() + 250 * i, source })
-    }
+  var race = staged(cabins, course: Route.match_day.course(0))
+  for line in Line.all {
+    drop_on_roof(edit race, line, stones(8, if line == :red { :blue } else { :red }))
   }
 
   _ = race.step([Controls {}; 4])

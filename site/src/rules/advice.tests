@@ -1,5 +1,5 @@
 import ./cabin { Controls, half_width, Pace }
-import ./helpers { loaded, passing, rocking }
+import ./helpers { course_of, loaded, passing, rocking }
 import ./leg { HighKind, Layout, LowKind, Severity }
 import ./lines { Line, px }
 import ./race { Race }
@@ -24,8 +24,7 @@ expect advice_at(1960, 45) == :linger_and_rock
 expect advise(Route.commute.course(0), loaded(:red, 1961 * px, 60), :linger_and_rock) == :rock
 
 test "in a needle, the time to shed is measured to the tank under the crossing" {
-  var course = Course()
-  course.add(:needle(:laundry), 0)
+  course = course_of(:needle(:laundry), 0)
   for (x, expected) in [
     (850, Advice.rock),
     (1050, :linger_and_rock),
@@ -58,8 +57,7 @@ test "the gauge gets a cabin through any leg without a bump, with time to shed a
   is_greedy: Bool,
 ) {
   set_time_limit(10m)
-  var course = Course()
-  for _ in 0..4 { course.add(layout, severity) }
+  course = course_of(layout, severity, legs: 4)
   var race = Race(course), controls = [Controls { pace: :linger }; 4]
   while race.arrival_tick(:red) is none {
     controls[0] = follow_the_gauge(race, is_greedy)
@@ -71,13 +69,14 @@ test "the gauge gets a cabin through any leg without a bump, with time to shed a
 
 const linger_and_rock = "Too heavy. Linger and rock!"
 
-// Someone who acts on the gauge's words, `delay` ticks late. `phase` shifts their rocking in time.
-data Player { delay: Int = 15, phase: Int = 0, seen: List<Advice> = [] }
+// Someone who acts on the gauge's words, `lateness` ticks late. `phase` shifts their rocking in
+// time.
+data Player { lateness: Int = 15, phase: Int = 0, seen: List<Advice> = [] }
 
 fn Player.follow(edit self, course: Course, cabin: Cabin) -> Controls {
   tick = @seen.size
   @seen.push(advise(course, cabin, @seen.last() else :carry_on))
-  words = (@seen.get(tick - @delay) else Advice.carry_on).words.lower_ascii()
+  words = (@seen.get(tick - @lateness) else Advice.carry_on).words.lower_ascii()
   var controls = Controls { pace: :hurry }
   if words.contains("rock") { controls = Controls { lean: rocking(tick + @phase) } }
   if words.contains("linger") { controls.pace = :linger }
@@ -110,21 +109,20 @@ fn Player.messages(self) -> List<Text> {
   messages
 }
 
-type Delay = Int where 0 <= it <= 15
+type Lateness = Int where 0 <= it <= 15
 type Phase = Int where 0 <= it < 40
 
 test "a player who's up to a quarter of a second late never hits what stands by itself" (
   layout: Layout,
   severity: Severity,
-  delay: Delay,
+  lateness: Lateness,
   phase: Phase,
   is_greedy: Bool,
 ) {
   set_time_limit(10m)
-  var course = Course()
-  for _ in 0..4 { course.add(layout, severity) }
+  course = course_of(layout, severity, legs: 4)
   var race = Race(course), controls = [Controls { pace: :linger }; 4]
-  var player = Player { delay, phase }
+  var player = Player { lateness, phase }
   for leg in course.legs {
     last = leg.obstacles[leg.obstacles.size - 1]
     while race.cabin(:red).x <= last.exit() {
@@ -154,12 +152,11 @@ test "any load that leaves a crossing is shed in time, and slowing down doesn't 
   low: LowKind,
   high: HighKind,
   severity: Severity,
-  delay: Delay,
+  lateness: Lateness,
   phase: Phase,
 ) {
   set_time_limit(5m)
-  var course = Course()
-  course.add(:dip(low, high), severity)
+  course = course_of(:dip(low, high), severity)
   (rock, carry_on) = (Advice.rock.words, Advice.carry_on.words)
   calm: List<List<Text>> = [
     [carry_on],
@@ -171,7 +168,7 @@ test "any load that leaves a crossing is shed in time, and slowing down doesn't 
   for line in Line.all {
     for pace in Pace.all {
       for load in 0..=100 by 5 {
-        var player = Player { delay, phase }
+        var player = Player { lateness, phase }
         player.clear_next(course, passing(line, start, load, pace))
         expect calm.has(player.messages())
       }
@@ -195,16 +192,15 @@ expect messages_after_crossing(:commute, 0, 55)
 test "a few stones from the very edge of a storm are shed in time, even at full speed" (
   high: HighKind,
   severity: Severity,
-  delay: Delay,
+  lateness: Lateness,
   phase: Phase,
 ) {
-  var course = Course()
-  course.add(:dash(high), severity)
+  course = course_of(:dash(high), severity)
   leg = course.legs[0]
   for line in Line.all {
     for excess in 1..=5 {
       load = leg.obstacles[0].safe_loads(line).most + excess
-      var player = Player { delay, phase }
+      var player = Player { lateness, phase }
       player.clear_next(
         course,
         passing(line, leg.storm.to() + fringe_width + half_width, load, :hurry),
@@ -227,8 +223,7 @@ fn ticks_in_hand(take race: Race, obstacle: Obstacle, pace: Pace) -> Int {
 
 test "under a storm or past it, the gauge says to linger just when a real race runs short of time" {
   set_time_limit(5m)
-  var course = Course()
-  course.add(:dash(:football), each(0, 50, 100))
+  course = course_of(:dash(:football), each(0, 50, 100))
   (pitch, pace) = (copy course.legs[0].obstacles[0], each(Pace.cruise, Pace.hurry))
   var race = Race(course), controls = [Controls { pace: :linger }; 4]
   controls[0].pace = pace

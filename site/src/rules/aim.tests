@@ -2,7 +2,7 @@ import ./advice { describe }
 import ./announcer { Announcer }
 import ./cabin { Controls, Pace }
 import ./course { Course }
-import ./helpers { loaded, passing }
+import ./helpers { course_of, drop_on_roof, loaded, passing, stones }
 import ./lines { px }
 import ./race { Event, add_stone, staged }
 import ./routes { Route }
@@ -17,16 +17,8 @@ fn cruising(line: Line, ahead: Int, load: Int) -> Cabin {
   passing(line, start + ahead * px, load, :cruise)
 }
 
-// Any line that isn't among `cabins` is far behind.
-fn among(cabins: [Cabin], course: Course = Course()) -> Race {
-  staged(
-    course,
-    Line.all.map(line => cabins.first_where(it => it.line == line) else Cabin(line, -50_000 * px)),
-  )
-}
-
 fn chase(load: Int, rival_load: Int, ahead: Int = 80) -> Race {
-  among([cruising(:red, 0, load), cruising(:yellow, ahead, rival_load)])
+  staged([cruising(:red, 0, load), cruising(:yellow, ahead, rival_load)])
 }
 
 test "red holds forward over the ringed cabin, which is delayed within a second" {
@@ -47,7 +39,7 @@ test "red holds forward over the ringed cabin, which is delayed within a second"
 
 test "a good tip on the way to the finish wins a place" {
   for (lean, place) in [(Lean.upright, 2), (Lean.forward, 1)] {
-    var race = among([passing(:red, 0, 50, :hurry), passing(:yellow, 80 * px, 60, :hurry)])
+    var race = staged([passing(:red, 0, 50, :hurry), passing(:yellow, 80 * px, 60, :hurry)])
     hurry = Controls { pace: :hurry }
     while race.arrival_tick(:red) is none {
       _ = race.step([Controls { ..hurry, lean }, hurry, hurry, hurry])
@@ -64,7 +56,7 @@ expect aims(chase(22, 31)) == [at_yellow] and aims(chase(21, 31)) == []
 
 // Red is at `x`, and yellow is where a forward tip would land.
 fn chase_on(course: Course, x: Int, load: Int) -> Race {
-  among(
+  staged(
     [passing(:red, x * px, load, :cruise), passing(:yellow, (x + 80) * px, load + 10, :cruise)],
     course: course,
   )
@@ -73,8 +65,7 @@ fn chase_on(course: Course, x: Int, load: Int) -> Race {
 fn gauge(race: Race) -> Text? { describe(try race.course.outlook(race.cabin(:red))?.loads) }
 
 test "while the gauge asks for a least load, a ring takes twenty stones more than that" {
-  var needle = Course()
-  needle.add(:needle(:laundry), 0)
+  needle = course_of(:needle(:laundry), 0)
   for (course, x, words, needed) in [
     (Route.commute.course(0), 100, "at least 50", 70),
     (needle, 100, "50 to 72", 70),
@@ -123,7 +114,8 @@ test "under a ring, a held lean spills eight in a second, whatever rocking came 
   for load in 1..=100 {
     red.receive(:sky)
     for lean in tips {
-      if aims(among([red, cruising(:yellow, lean.direction * 80, min(load + 10, 99))])).is_empty() {
+      if aims(staged([red, cruising(:yellow, lean.direction * 80, min(load + 10, 99))]))
+          .is_empty() {
         continue
       }
 
@@ -148,14 +140,14 @@ test "a tip with no ring still delays a rival" {
 }
 
 test "each lean has its own ring" {
-  race = among([cruising(:red, 0, 50), cruising(:yellow, 80, 59), cruising(:blue, -80, 55)])
+  race = staged([cruising(:red, 0, 50), cruising(:yellow, 80, 59), cruising(:blue, -80, 55)])
   expect aims(race) == [at_yellow, Aim { target: :blue, lean: :back }]
 }
 
 test "the ring goes to the higher of two roofs, unless that's full" {
   for (yellow, green, target) in [(75, 99, Line.yellow), (99, 70, :green), (100, 99, :green)] {
     race =
-      among([cruising(:red, 0, 65), cruising(:yellow, 80, yellow), cruising(:green, 80, green)])
+      staged([cruising(:red, 0, 65), cruising(:yellow, 80, yellow), cruising(:green, 80, green)])
     expect aims(race) == [Aim { target, lean: :forward }]
   }
 }
@@ -163,29 +155,23 @@ test "the ring goes to the higher of two roofs, unless that's full" {
 test "a standing cabin has no ring, and shelters the one below it" {
   var yellow = loaded(:yellow, start + 110 * px, 59)
   (red, green) = (cruising(:red, 0, 50), cruising(:green, 80, 70))
-  expect aims(among([red, green])) == [Aim { target: :green, lean: :forward }]
-  expect aims(among([red, green, yellow])) == [at_yellow]
+  expect aims(staged([red, green])) == [Aim { target: :green, lean: :forward }]
+  expect aims(staged([red, green, yellow])) == [at_yellow]
   yellow.bump()
-  expect aims(among([red, green, yellow])) == []
+  expect aims(staged([red, green, yellow])) == []
 }
 
 test "there's no ring if either cabin would have arrived before the stone lands" {
   for (red, yellow, is_ringed) in [(350, 430, true), (380, 460, false), (460, 380, false)] {
-    race = among([passing(:red, red * px, 50, :cruise), passing(:yellow, yellow * px, 56, :cruise)])
+    race =
+      staged([passing(:red, red * px, 50, :cruise), passing(:yellow, yellow * px, 56, :cruise)])
     expect aims(race).size == (if is_ringed { 1 } else { 0 })
   }
 }
 
 test "the ring comes back for the first stone that would land after the respite" {
   var race = chase(50, 51)
-  yellow = copy race.cabin(:yellow)
-  for i in 0..8 {
-    add_stone(edit race, Stone {
-      x: yellow.x,
-      depth: yellow.roof_depth() + 250 * i,
-      source: :roof(:blue),
-    })
-  }
+  drop_on_roof(edit race, :yellow, stones(8, :blue))
 
   // Lingering keeps them together. The stone takes 16 ticks to fall, and the respite ends at 301.
   while race.tick < 320 {
@@ -222,7 +208,7 @@ test "at any speeds, the ring agrees with what a real race does with an average 
 ) {
   set_time_limit(5m)
   for ahead in -300..=300 by 30 {
-    race = among([
+    race = staged([
       passing(:red, start, 22, pace),
       passing(:yellow, start + ahead * px, rival_load, rival_pace),
     ])

@@ -1,25 +1,19 @@
 import random
 import ./cabin { Cabin, Controls, Pace, Source }
-import ./course { Course }
-import ./hail { Stone }
-import ./helpers { fidget, loaded }
+import ./helpers { course_of, drop_on_roof, fidget, loaded, stones }
 import ./leg { Layout, Severity }
 import ./lines { px }
-import ./race { Event, Race, add_stone, staged }
+import ./race { Event, Race, staged }
 
 // The cabins are far apart, with a long way to go before the first storm.
 fn open_sky() -> Race {
-  staged(Course(), Line.all.map(line => Cabin(line, -(20_000 + 5000 * Int(line)) * px)))
+  staged(Line.all.map(line => Cabin(line, -(20_000 + 5000 * Int(line)) * px)))
 }
 
 // Plays a tick in which a stone from each of `sources` lands on the victim, and weighs on it.
 fn shower(edit race: Race, victim: Line, sources: [Source], pace: Pace = :cruise) -> List<Event> {
   was = copy race.cabin(victim)
-  for i, source in sources {
-    // The roof sinks with each stone, so the next is that much lower.
-    add_stone(edit race, Stone { x: was.x, depth: was.roof_depth() + 250 * i, source })
-  }
-
+  drop_on_roof(edit race, victim, sources)
   events = race.step([Controls { pace }; 4])
   expect race.cabin(victim).heap == was.heap + sources
   events.filter(event => event is :delayed(_, _))
@@ -41,8 +35,6 @@ fn pelt(edit race: Race, ticks: [Int], last: Int) -> List<Int> {
 }
 
 const seven_ticks: List<Int> = [100, 108, 116, 124, 132, 140, 148]
-
-fn stones(count: Int, from: Line) -> List<Source> { List.filled(count, Source.roof(from)) }
 
 test "an eighth stone at tick 156 slows a cabin in ticks 157 to 276" {
   var race = open_sky()
@@ -136,18 +128,12 @@ test "when two reach eight together, there's one delay, credited to red, yellow,
   }
 }
 
-// Red is too heavy for the tank that it's coming to, and the others are far behind.
-fn before_a_tank() -> Race {
-  var course = Course()
-  course.add(:dash(:tank), 0)
-  staged(
-    course,
-    Line.all.map(line => loaded(line, (if line == :red { 1700 } else { -9000 }) * px, 60)),
-  )
-}
+// Red is too heavy for the tank that it's coming to.
+const too_heavy = loaded(:red, 1700 * px, 60)
+const a_tank = course_of(:dash(:tank), 0)
 
 test "a delay keeps running out during a bump" {
-  var race = before_a_tank()
+  var race = staged([too_heavy], course: a_tank)
 
   // This is how far it goes in one tick at cruising speed, and 29 of a delay.
   while race.cabin(:red).x + 5990 < race.course.legs[0].obstacles[0].entry() {
@@ -168,7 +154,7 @@ test "a delay keeps running out during a bump" {
 }
 
 test "stones sink a cabin that's standing after a bump, and count only after its two seconds" {
-  var race = before_a_tank()
+  var race = staged([too_heavy], course: a_tank)
   pace = each(Pace.cruise, Pace.stop)
   while race.cabin(:red).bumps == 0 { _ = shower(edit race, :red, []) }
   for _ in 1..110 { _ = shower(edit race, :red, [], pace: pace) }
@@ -183,7 +169,7 @@ test "stones sink a cabin that's standing after a bump, and count only after its
 
 test "no stone counts once either cabin has arrived" {
   (giver, victim) = each((Line.red, Line.yellow), (Line.yellow, Line.red))
-  var race = staged(Course(), Line.all.map(line => Cabin(line, (490 - 1000 * Int(line)) * px)))
+  var race = staged(Line.all.map(line => Cabin(line, (490 - 1000 * Int(line)) * px)))
   expect shower(edit race, victim, stones(7, giver)) == []
   while race.arrival_tick(:red) is none {
     expect race.ledger.tally(giver, victim) == 7
@@ -232,13 +218,12 @@ test "however four loaded cabins drive in a bunch, the delays are those of a pla
   may_stop: Bool,
 ) {
   set_time_limit(10m)
-  var course = Course()
-  course.add(layout, severity)
+  course = course_of(layout, severity)
   var rng = random.new(seed), controls = [Controls {}; 4], model = Model {}
   start = rng.below(2300)
   var race = staged(
-    course,
     Line.all.map(line => loaded(line, (start + rng.below(160)) * px, 30 + rng.below(50))),
+    course: course,
   )
 
   while not race.is_over() {

@@ -1,6 +1,6 @@
 import random
 import ./course { Course }
-import ./helpers { fidget }
+import ./helpers { course_of, fidget }
 import ./leg { Layout, Severity }
 import ./race { Event }
 import ./routes { Route }
@@ -33,8 +33,7 @@ test "lingering in the storm gets an empty cabin under any low passage" (
   severity: Severity,
 ) {
   set_time_limit(10m)
-  var course = Course()
-  for _ in 0..4 { course.add(layout, severity) }
+  course = course_of(layout, severity, legs: 4)
   var race = Race(course)
   while race.course.outlook(race.cabin(:red)) is some(outlook) {
     me = race.cabin(:red)

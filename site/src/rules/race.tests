@@ -1,8 +1,31 @@
 import random
 import ./cabin { Source }
-import ./helpers { fidget, loaded, rocking }
+import ./helpers { course_of, fidget, loaded, rocking }
 import ./leg { HighKind, Layout, Severity }
 import ./routes { Route }
+
+// Many files' tests use `staged` and `add_stone`. They're here, and not in helpers.tests, because
+// they keep a Race's private count of its hail true, and only this file's tests can see that.
+
+// From here a cabin can't come near a storm or another cabin before any test is over.
+const far_behind = -50_000 * px
+
+// A race that starts with these cabins, and with no hail in the air. Any line that's left out is
+// far behind, and if there's no course, then there are no storms or obstacles.
+pub fn staged(cabins: [Cabin], take course: Course = Course()) -> Race {
+  Race {
+    course,
+    cabins: Line.all.map(
+      line => cabins.first_where(it => it.line == line) else Cabin(line, far_behind)
+    ),
+    hailed: cabins.sum(cabin => cabin.load()),
+  }
+}
+
+pub fn add_stone(edit race: Race, stone: Stone) {
+  race.stones.push(stone)
+  race.hailed += 1
+}
 
 // Plays with the same controls for every cabin, and returns all that happened.
 fn play(edit race: Race, controls: Controls, ticks: Int) -> List<Event> {
@@ -11,15 +34,9 @@ fn play(edit race: Race, controls: Controls, ticks: Int) -> List<Event> {
   events
 }
 
-// A race with no storms or obstacles. Each pair is a cabin's place in pixels, and its load.
-fn clear_day(places: [(Int, Int)]) -> Race {
-  cabins = Line.all.map(line => loaded(line, places[Int(line)].0 * px, places[Int(line)].1))
-  Race { course: Course(), cabins, hailed: cabins.sum(cabin => cabin.load()) }
-}
-
 test "a spill lands on the cabin below, which sinks by that much" {
   // The green cable is 72 pixels lower, so with 45 stones it's below red with 60.
-  var race = clear_day([(0, 60), (-900, 0), (70, 45), (-700, 0)])
+  var race = staged([loaded(:red, 0, 60), loaded(:green, 70 * px, 45)])
   still = Controls { pace: :linger }
   var events = List<Event>()
   for _ in 0..40 {
@@ -34,21 +51,18 @@ test "a spill lands on the cabin below, which sinks by that much" {
 }
 
 test "a spill misses a cabin that's above, and reaches the ground" {
-  var race = clear_day([(0, 100), (70, 0), (-900, 0), (-700, 0)])
+  var race = staged([loaded(:red, 0, 100), Cabin(:yellow, 70 * px)])
   _ = play(edit race, Controls { pace: :linger, lean: :forward }, 60)
   _ = play(edit race, Controls { pace: :linger }, 150)
   expect race.cabin(:yellow).load() == 0 and race.stones.is_empty()
   expect race.grounded > 20 and race.grounded + race.cabin(:red).load() == 100
 }
 
-// The red cabin is at the start of the first storm's thick, and the others are far behind.
-fn alone_in_a_storm() -> Race {
-  cabins = Line.all.map(line => Cabin(line, (if line == :red { 390 } else { -9000 }) * px))
-  Race { course: Route.commute.course(0), cabins }
-}
+// Where the thick of The Morning Commute's first storm begins.
+const first_storm = 390 * px
 
 test "a stone that's tipped off the back of a roof doesn't hop on again" {
-  var race = alone_in_a_storm()
+  var race = staged([Cabin(:red, first_storm)], course: Route.commute.course(0))
   for _ in 0..600 {
     _ = play(edit race, Controls { pace: :linger, lean: :back }, 1)
     expect not race.cabin(:red).heap.has(:roof(:red))
@@ -92,8 +106,7 @@ test "however they drive, every cabin bumps or clears each obstacle once, and th
   may_stop: Bool,
 ) {
   set_time_limit(5m)
-  var course = Course()
-  course.add(layout, severity)
+  course = course_of(layout, severity)
   var race = Race(course), rng = random.new(seed), controls = [Controls {}; 4], seen = Sightings {}
   while not race.is_over() {
     fidget(edit controls, edit rng, may_stop: may_stop)
@@ -114,7 +127,7 @@ test "however they drive, every cabin bumps or clears each obstacle once, and th
 }
 
 test "the standings go by distance, and then by the order of arrival" {
-  var race = clear_day([(100, 0), (300, 0), (0, 0), (200, 0)])
+  var race = staged(Line.all.map(line => Cabin(line, [100, 300, 0, 200][Int(line)] * px)))
   expect race.standings() == [:yellow, :blue, :red, :green]
   _ = play(edit race, Controls {}, 600)
   expect race.standings() == [:yellow, :blue, :red, :green] and race.place(:red) == 3
@@ -125,7 +138,7 @@ test "the standings go by distance, and then by the order of arrival" {
 }
 
 test "a cabin that leads by one pixel wins, though the next crosses in the same tick" {
-  var race = clear_day([(100, 0), (0, 0), (-100, 0), (101, 0)])
+  var race = staged(Line.all.map(line => Cabin(line, [100, 0, -100, 101][Int(line)] * px)))
   _ = play(edit race, Controls { pace: :hurry }, 300)
   expect race.arrival_tick(:red) == race.arrival_tick(:blue)
   expect race.standings() == [:blue, :red, :yellow, :green]
@@ -134,13 +147,8 @@ test "a cabin that leads by one pixel wins, though the next crosses in the same 
 // Follows one stone, far from any cabin, and returns what happens and each place where it's in the
 // air.
 fn throw(take course: Course, stone: Stone) -> (List<Event>, List<Stone>) {
-  var race = Race {
-    course,
-    cabins: Line.all.map(line => Cabin(line, -9000 * px)),
-    stones: [stone],
-    hailed: 1,
-  }
-
+  var race = staged([], course: course)
+  add_stone(edit race, stone)
   var events = List<Event>(), path = List<Stone>()
   while not race.stones.is_empty() {
     path.push(race.stones[0])
@@ -195,8 +203,7 @@ test "a spill from any side is announced just when it comes down on the top" (
   drift: Drift,
 ) {
   set_time_limit(5m)
-  var course = Course()
-  course.add(:dash(kind), severity)
+  course = course_of(:dash(kind), severity)
   target = copy course.legs[0].obstacles[0]
 
   // As they're drawn, a tank's side starts 18 pixels below its edge, and a wall at least 62.
@@ -218,10 +225,9 @@ test "a spill from any side is announced just when it comes down on the top" (
 // Every cabin lingers through the first storm, side by side. All but the victim rock, so as to stay
 // on top and never fill up.
 fn load_under_rivals(layout: Layout, severity: Severity, victim: Line) -> Int {
-  var course = Course()
-  course.add(layout, severity)
+  course = course_of(layout, severity)
   leg = copy course.legs[0]
-  var race = Race { course, cabins: Line.all.map(line => Cabin(line, leg.storm.from - 200 * px)) }
+  var race = staged(Line.all.map(line => Cabin(line, leg.storm.from - 200 * px)), course: course)
   ticks = (leg.storm.to() - race.cabin(victim).x) / 50 + 4
   plan = List.filled_by(ticks, tick => [Controls { pace: :linger, lean: rocking(tick) }; 4])
 
@@ -243,10 +249,9 @@ test "nor can they if it arrives at full speed, and brakes only once it's in the
   severity: Severity,
 ) {
   set_time_limit(5m)
-  var course = Course()
-  course.add(:dip(:laundry, :tank), severity)
+  course = course_of(:dip(:laundry, :tank), severity)
   leg = copy course.legs[0]
-  var race = Race { course, cabins: Line.all.map(line => Cabin(line, 0)) }
+  var race = staged(Line.all.map(line => Cabin(line, 0)), course: course)
   while race.cabin(:red).x <= leg.obstacles[0].exit() {
     is_in_thick = leg.storm.from <= race.cabin(:red).x < leg.storm.to()
     pace = if is_in_thick { Pace.linger } else { Pace.hurry }
@@ -267,7 +272,7 @@ test "a sheltered cabin gets just one stone a beat, and only before a low passag
 test "a cabin that waits in the thick fills its roof, even under rivals who stay overhead" {
   course = Route.commute.course(0)
   x = course.legs[0].storm.from + 50 * px
-  var race = Race { course, cabins: Line.all.map(line => Cabin(line, x)) }
+  var race = staged(Line.all.map(line => Cabin(line, x)), course: course)
   for tick in 0..capacity * 8 {
     var controls = [Controls { pace: :stop, lean: rocking(tick) }; 4]
     controls[0].lean = :upright
@@ -278,22 +283,11 @@ test "a cabin that waits in the thick fills its roof, even under rivals who stay
 }
 
 test "a cabin that rocks under an open sky gets only the hail that falls" {
-  var race = alone_in_a_storm(), fallen = 0
+  var race = staged([Cabin(:red, first_storm)], course: Route.commute.course(0)), fallen = 0
   for tick in 0..360 {
     _ = play(edit race, Controls { pace: :linger, lean: rocking(tick) }, 1)
     fallen += race.course.legs[0].storm.stones_at(race.tick).size
   }
 
   expect race.hailed == fallen
-}
-
-// A race with these cabins, and no hail in the air.
-pub fn staged(take course: Course, take cabins: List<Cabin>) -> Race {
-  hailed = cabins.sum(cabin => cabin.load())
-  Race { course, cabins, hailed }
-}
-
-pub fn add_stone(edit race: Race, stone: Stone) {
-  race.stones.push(stone)
-  race.hailed += 1
 }

@@ -1,7 +1,6 @@
 // The player's unscheduled stops, played by the rules alone.
 import ./advice { Advice, advise }
-import ./cabin { Cabin, Controls, Pace }
-import ./course { Course }
+import ./cabin { Controls, Pace }
 import ./helpers { loaded, passing, rocking }
 import ./lines { Line, px }
 import ./pilot
@@ -14,14 +13,9 @@ fn hold(edit race: Race, pace: Pace, ticks: Int = 1, lean: Lean = :upright) {
   for _ in 0..ticks { _ = race.step(pilot.field(race, Controls { pace, lean })) }
 }
 
-// The rivals are far behind.
-fn alone(take red: Cabin, take course: Course = Course()) -> Race {
-  staged(course, [red] + [Line.yellow, :green, :blue].map(line => Cabin(line, -50_000 * px)))
-}
-
 test "a cabin brakes to rest at the usual rate, and stays there with its dignity" {
   for (pace, ticks, pixels) in [(Pace.hurry, 33, 91), (Pace.cruise, 19, 30)] {
-    var race = alone(passing(:red, -9000 * px, 0, pace))
+    var race = staged([passing(:red, -9000 * px, 0, pace)])
     start = race.cabin(:red).x
     hold(edit race, :stop, ticks: ticks - 1)
     expect race.cabin(:red).speed > 0
@@ -36,7 +30,7 @@ test "a cabin brakes to rest at the usual rate, and stays there with its dignity
 
 test "a cabin that's let go moves in the next tick, and speeds up as usual" {
   for (pace, ticks, speed) in [(Pace.hurry, 83, 580), (Pace.cruise, 49, 340)] {
-    var race = alone(passing(:red, -9000 * px, 0, :hurry))
+    var race = staged([passing(:red, -9000 * px, 0, :hurry)])
     hold(edit race, :stop, ticks: 100)
     stopped_at = race.cabin(:red).x
     hold(edit race, pace)
@@ -91,7 +85,7 @@ test "a cabin can wait in a storm to fill its roof, and before a tank to empty i
 
 test "a bump's two seconds run out while Stop is held" {
   for held_for in [60, 120, 500] {
-    var race = alone(loaded(:red, 1961 * px, 100), course: Route.commute.course(0))
+    var race = staged([loaded(:red, 1961 * px, 100)], course: Route.commute.course(0))
     hold(edit race, :stop, ticks: held_for)
     while race.cabin(:red).x == 1961 * px { hold(edit race, :hurry) }
     expect race.tick == max(held_for, 120) + 1 and race.cabin(:red).bumps == 1
@@ -99,7 +93,7 @@ test "a bump's two seconds run out while Stop is held" {
 }
 
 test "a cabin at rest under the laundry is bumped, once, if it rises into it" {
-  var race = alone(loaded(:red, 1100 * px, 60), course: Route.commute.course(0))
+  var race = staged([loaded(:red, 1100 * px, 60)], course: Route.commute.course(0))
   hold(edit race, :stop, ticks: 300)
   expect race.cabin(:red).bumps == 0
   for tick in 0..600 { hold(edit race, :stop, lean: rocking(tick)) }
