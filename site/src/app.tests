@@ -1,5 +1,5 @@
 import test_tabs { css, wait }
-import ./helpers { board, load, open_game, text_of, wait_for }
+import ./helpers { board, held, load, open_game, text_of, wait_for }
 import ./picture/camera { Camera }
 import ./rules/script
 
@@ -51,7 +51,7 @@ test "a pause stops the clock, and a key that's let go in it isn't held" {
   tab.press(key)
   wait(2400ms)
   expect text_of(tab, ".clock").starts_with("0:03.")
-  expect tab.count(css(".console [aria-pressed=true]")) == 0
+  expect held(tab) == ""
 }
 
 test "a race stays paused however long the key that paused it is held" {
@@ -220,7 +220,7 @@ test "R starts the race again, and a held key stays held" {
   tab.key_down("up")
   wait_for(tab, ".clock", "0:01.")
   tab.press("r")
-  expect text_of(tab, ".clock, .console [aria-pressed=true], .countdown") == "0:00.0|Hurry|3"
+  expect text_of(tab, ".clock, .countdown") == "0:00.0|3" and held(tab) == "Hurry"
 }
 
 test "saved times that can't be read don't stop the game, and nor do random clicks" {

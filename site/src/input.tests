@@ -1,20 +1,11 @@
 import random
 import test_tabs { BrowserTab, css, wait }
-import ./helpers { board, load, load_up, open_game, rock, text_of, wait_for }
+import ./helpers {
+  Presser, board, held, hurry_to_results, is_moving, let_go, load, load_up, mark, open_game,
+  put_down, rock, text_of, wait_for,
+}
 
 with test_tabs
-
-fn held(tab: BrowserTab) -> Text { text_of(tab, ".console [aria-pressed=true]") }
-
-// Where the player's mark is on the route map.
-fn mark(tab: BrowserTab) -> Text? { tab.attribute(css(".track .player"), "style") }
-
-// Whether that mark moves in the next second.
-fn is_moving(tab: BrowserTab) -> Bool {
-  before = mark(tab)
-  wait(1s)
-  mark(tab) != before
-}
 
 test "lingering piles up hail, and rocking spills it" {
   set_time_limit(120s)
@@ -214,40 +205,21 @@ test "arriving lets go of a key that's still down" {
   set_time_limit(120s)
   tab = open_game()
   tab.resize(390, 440)
-  board(tab)
-  tab.key_down("up")
-  wait_for(tab, ".verdict", "Your dignity")
+  hurry_to_results(tab)
   tab.press("enter")
   expect text_of(tab, ".clock") == "0:00.0" and held(tab) == ""
 }
 
-// Ways to hold a lever. A key has a name, and the rest are on the lever's pad.
-table Grip | lever: Lever | key: Str {
-  space    | :stop        | "space"
-  up       | :hurry       | "up"
-  a        | :back        | "a"
-  finger   | :stop        | ""
-  mouse    | :linger      | ""
-}
+const space = Presser.key("space")
 
-fn put_down(tab: BrowserTab, grip: Grip) {
-  match grip {
-    :finger => tab.finger_down(grip.lever.label, 20.0, 20.0)
-    :mouse => {
-      tab.point_at(grip.lever.label, 20.0, 20.0)
-      tab.pointer_down()
-    }
-    else => tab.key_down(grip.key)
-  }
-}
-
-fn let_go(tab: BrowserTab, grip: Grip) {
-  match grip {
-    :finger => tab.finger_up()
-    :mouse => tab.pointer_up()
-    else => tab.key_up(grip.key)
-  }
-}
+// Ways to hold a lever. A finger or the mouse goes on the lever's pad.
+const grips: List<(Presser, Lever)> = [
+  (space, :stop),
+  (:key("up"), :hurry),
+  (:key("a"), :back),
+  (:finger, :stop),
+  (:mouse, :linger),
+]
 
 test "through any pauses, a lever is held just while it's down, unless the tab was left since" {
   set_time_limit(5m)
@@ -258,15 +230,16 @@ test "through any pauses, a lever is held just while it's down, unless the tab w
   wait(2s)
 
   // `known` is what's down, less whatever was already down when the tab was last left.
-  var down = Set<Grip>(), known = Set<Grip>(), is_paused = false, is_pressing_carry_on = false
+  var down = Set<Presser>(), known = Map<Presser, Lever>()
+  var is_paused = false, is_pressing_carry_on = false
   var resting_at: Text? = none
   for _ in 0..120 {
-    grip = Grip.all[rng.below(Grip.all.size)]
+    (presser, lever) = grips[rng.below(grips.size)]
     match rng.below(16) {
       0 => {
         tab.hide()
         tab.show()
-        known = Set()
+        known = Map()
         is_paused = true
       }
       1..=5 => {
@@ -274,29 +247,29 @@ test "through any pauses, a lever is held just while it's down, unless the tab w
         is_paused = not is_paused
         is_pressing_carry_on = false
       }
-      6..=7 if grip.key != "" and known.has(grip) => tab.key_repeat(grip.key)
-      _ if down.has(grip) => {
-        let_go(tab, grip)
-        _ = down.swap_remove(grip)
-        _ = known.swap_remove(grip)
-        if grip == :space and is_pressing_carry_on { is_paused = false }
+      6..=7 if presser is :key(name) and known.has(presser) => tab.key_repeat(name)
+      _ if down.has(presser) => {
+        let_go(tab, presser)
+        _ = down.swap_remove(presser)
+        _ = known.swap_remove(presser)
+        if presser == space and is_pressing_carry_on { is_paused = false }
       }
-      _ if grip.key != "" or not is_paused => {
-        put_down(tab, grip)
-        down.add(grip)
-        known.add(grip)
-        if grip == :space { is_pressing_carry_on = is_paused }
+      _ if presser is :key(_) or not is_paused => {
+        put_down(tab, presser, lever.label)
+        down.add(presser)
+        known[presser] = lever
+        if presser == space { is_pressing_carry_on = is_paused }
       }
       else => continue
     }
 
     if not is_paused { is_pressing_carry_on = false }
     expect tab.is_visible("Carry on") == is_paused
-    lit = tab.texts(css(".console [aria-pressed=true]"))
-    expect Lever.all.all(lever => lit.has(lever.label) == known.any(it => it.lever == lever))
+    lit = held(tab).split('|').list()
+    expect Lever.all.all(it => lit.has(it.label) == known.values().has(it))
 
     // It takes under 0.6 seconds to brake.
-    is_stop_held = known.any(it => it.lever == :stop)
+    is_stop_held = known.values().has(:stop)
     if not is_stop_held { resting_at = none }
     if is_paused or not is_stop_held { continue }
     wait(if resting_at is none { 800ms } else { 400ms })

@@ -1,6 +1,9 @@
 import random
-import test_tabs { BrowserTab, becomes_true, css, wait }
-import ../helpers { board, open_game, text_of, wait_for }
+import test_tabs { BrowserTab, css, wait }
+import ../helpers {
+  Presser, board, held, hurry_to_results, is_moving, let_go, open_game, put_down, set_off, text_of,
+  wait_for_results,
+}
 import ../picture/helpers as picture_helpers { Replay, autopilot }
 import ../rules/cabin { Controls }
 import ../rules/lines { px }
@@ -10,15 +13,14 @@ import ../rules/routes { Route }
 
 with test_tabs
 
-fn hurry_to_central(tab: BrowserTab) {
-  tab.resize(390, 440)
-  tab.press("enter")
-  tab.key_down("up")
-  wait_for(tab, ".verdict", "Your dignity")
-  tab.key_up("up")
+fn own_time(tab: BrowserTab) -> Text { text_of(tab, "tr:has(.line-red) > :nth-child(2)") }
+
+// These are the results of holding hurry all through the first route.
+fn expect_hurried_results(tab: BrowserTab) {
+  expect text_of(tab, "h2") == "4th into Central" and own_time(tab) == "0:51.1"
 }
 
-// The same race, played by the rules alone, with each figure counted from the events.
+// That race, played by the rules alone, with each figure counted from the events.
 fn expected_rows() -> List<List<Text>> {
   var race = Race(Route.commute.course(0)), rows = List<List<Text>>()
   var bumps = [0; 4], delivered = [0; 4], delays = [0; 4]
@@ -45,7 +47,8 @@ fn expected_rows() -> List<List<Text>> {
 test "someone who only hurries comes last, and their time is kept" {
   set_time_limit(120s)
   tab = open_game()
-  hurry_to_central(tab)
+  tab.resize(390, 440)
+  hurry_to_results(tab)
 
   // The figures stay as they are while the cabin clears its roof in the station.
   wait(5s)
@@ -58,7 +61,7 @@ test "someone who only hurries comes last, and their time is kept" {
 
   tab.click("Next: Match Day")
   expect text_of(tab, ".clock") == "0:00.0" and tab.has_text(css(".route-map"), "Miraflores")
-  expect tab.count(css(".console [aria-pressed=true]")) == 0
+  expect held(tab) == ""
   tab.reload()
   expect text_of(tab, "nav button:first-child em") == "Best {rows[3][1]}"
   expect tab.count(css("nav em")) == 1
@@ -68,8 +71,7 @@ test "someone who only hurries through Gran Poder loses all their dignity, a ste
   set_time_limit(5m)
   tab = open_game()
   tab.resize(390, 440)
-  board(tab, position: 3)
-  tab.key_down("up")
+  set_off(tab, position: 3)
   var dignities = List<Text>()
   while text_of(tab, ".next") != "A clear run to Irpavi" {
     dignity = text_of(tab, ".dignity")
@@ -81,7 +83,8 @@ test "someone who only hurries through Gran Poder loses all their dignity, a ste
     == ["intact", "creased", "ruffled", "dented", "under review", "in lost property"].map(
       it => "Dignity {it}"
     )
-  wait_for(tab, ".verdict", "Your dignity is in lost property.")
+  wait_for_results(tab)
+  expect text_of(tab, ".verdict").starts_with("Your dignity is in lost property.")
   expect text_of(tab, "h2") == "4th into Irpavi"
   expect text_of(tab, "tr:has(.line-red) > :nth-child(-n + 3)") == "4th You|1:47.6|10"
 }
@@ -91,7 +94,7 @@ test "a rival's time is filled in when it arrives, and the player's place stays 
   var replay = Replay(:cruise)
   replay.resize(390, 440)
   replay.drive_until(autopilot, race => race.cabin(:red).x > race.course.finish() - 100 * px)
-  wait_for(replay.tab, ".verdict", "Your dignity")
+  wait_for_results(replay.tab)
   times = "tbody tr > :nth-child(2)"
   expect text_of(replay.tab, "h2") == "2nd into Central"
   expect text_of(replay.tab, times) == "0:33.8|0:35.1|en route|en route"
@@ -114,9 +117,7 @@ test "the unscheduled service keeps no time, and so says nothing of records or o
   tab = open_game()
   tab.resize(390, 440)
   tab.set_storage_full(each(false, true))
-  board(tab, position: 4)
-  tab.key_down("up")
-  expect becomes_true(3m, () => tab.count(css("dialog")) == 1)
+  hurry_to_results(tab, position: 4)
   wait(1s)
   expect text_of(tab, ".verdict").ends_with("Your passenger did not look up.")
   expect text_of(tab, "dialog button") == "Next: Unscheduled Service|All routes"
@@ -141,20 +142,18 @@ test "there are no results while the player waits at the start, though every riv
 
   tab.key_up("space")
   tab.key_down("up")
-  wait_for(tab, ".verdict", "Your dignity")
+  wait_for_results(tab)
   expect text_of(tab, "h2") == "4th into Central"
 }
 
-// Boards the first route, and hurries until the last frame before it arrives. By then the cabin is
-// too near the line to stop short of it.
-fn hurry_to_the_line(tab: BrowserTab) {
+// After `set_off`, waits for the last frame before the results. By then the cabin is too near the
+// line to stop short of it.
+fn wait_for_the_line(tab: BrowserTab) {
   var race = Race(Route.commute.course(0))
   while race.arrival_tick(:red) is none {
     _ = race.step(pilot.field(race, Controls { pace: :hurry }))
   }
 
-  board(tab)
-  tab.key_down("up")
   wait(200ms * ((race.tick - 1) / 12))
   expect tab.count(css("dialog")) == 0
 }
@@ -163,7 +162,8 @@ test "braking across the line with Space doesn't press a button in the results" 
   set_time_limit(120s)
   tab = open_game()
   tab.resize(390, 440)
-  hurry_to_the_line(tab)
+  set_off(tab)
+  wait_for_the_line(tab)
   tab.key_down("space")
   wait(2s)
   tab.key_repeat("space")
@@ -173,19 +173,12 @@ test "braking across the line with Space doesn't press a button in the results" 
   expect tab.has_text(css(".route-map"), "Miraflores")
 }
 
-// Holds hurry all through the first route, and stops in the frame that opens the results.
-fn finish_sideways(tab: BrowserTab) {
-  tab.resize(640, 360)
-  tab.press("enter")
-  tab.key_down("up")
-  wait_for(tab, ".verdict", "Your dignity")
-  expect text_of(tab, "h2") == "4th into Central" and own_time(tab) == "0:51.1"
-}
-
 test "a tap or Space that begins in the results' first second presses nothing, and a later one does" {
   set_time_limit(120s)
   tab = open_game()
-  finish_sideways(tab)
+  tab.resize(640, 360)
+  hurry_to_results(tab)
+  expect_hurried_results(tab)
   wait(200ms)
   tab.tap("Next: Match Day")
   expect tab.count(css("dialog")) == 1
@@ -202,44 +195,25 @@ test "a tap or Space that begins in the results' first second presses nothing, a
   expect tab.has_text(css(".route-map"), "Miraflores")
 }
 
-type Presser = space | finger | mouse
-
-// Space goes to whatever has the focus.
-fn put_down(tab: BrowserTab, presser: Presser, target: Str) {
-  match presser {
-    :space => tab.key_down("space")
-    :finger => tab.finger_down(target, 20.0, 8.0)
-    :mouse => {
-      tab.point_at(target, 20.0, 8.0)
-      tab.pointer_down()
-    }
-  }
-}
-
-fn let_go(tab: BrowserTab, presser: Presser) {
-  match presser {
-    :space => tab.key_up("space")
-    :finger => tab.finger_up()
-    :mouse => tab.pointer_up()
-  }
-}
+const pressers: List<Presser> = [:key("space"), :finger, :mouse]
 
 test "no mix of presses does anything, unless one begins after the results' first second" {
   set_time_limit(5m)
-  last = each(Presser.all)
-  var rng = random.new(Int(last)), down = Set.of(Presser.all)
+  last = each(0..3)
+  var rng = random.new(last), down = Set.of(pressers)
   tab = open_game()
   tab.resize(640, 360)
-  hurry_to_the_line(tab)
-  for presser in Presser.all { put_down(tab, presser, "Lean forward") }
-  wait_for(tab, ".verdict", "Your dignity")
+  set_off(tab)
+  wait_for_the_line(tab)
+  for presser in pressers { put_down(tab, presser, "Lean forward") }
+  wait_for_results(tab)
 
   // They overlap in any order for 0.95 seconds, and then all three are left down.
   buttons = ["Next: Match Day", "Ride again", "All routes"]
   for _ in 0..95 {
-    presser = Presser.all[rng.below(3)]
+    presser = pressers[rng.below(3)]
     if down.has(presser) {
-      if presser == :space { tab.key_repeat("space") }
+      if presser is :key(name) { tab.key_repeat(name) }
       let_go(tab, presser)
       _ = down.swap_remove(presser)
     } else {
@@ -251,14 +225,14 @@ test "no mix of presses does anything, unless one begins after the results' firs
     wait(10ms)
   }
 
-  for presser in Presser.all.filter(it => not down.has(it)) { put_down(tab, presser, buttons[0]) }
+  for presser in pressers.filter(it => not down.has(it)) { put_down(tab, presser, buttons[0]) }
   wait(100ms)
   tab.key_repeat("space")
-  for i in 0..3 { let_go(tab, Presser.all[(Int(last) + i) % 3]) }
+  for i in 0..3 { let_go(tab, pressers[(last + i) % 3]) }
   expect text_of(tab, "h2") == "4th into Central"
 
-  put_down(tab, last, buttons[0])
-  let_go(tab, last)
+  put_down(tab, pressers[last], buttons[0])
+  let_go(tab, pressers[last])
   expect tab.has_text(css(".route-map"), "Miraflores")
 }
 
@@ -266,7 +240,9 @@ test "Enter and Escape leave the results at once" {
   set_time_limit(120s)
   (key, next_screen) = each(("enter", ".route-map"), ("escape", "nav"))
   tab = open_game()
-  finish_sideways(tab)
+  tab.resize(640, 360)
+  hurry_to_results(tab)
+  expect_hurried_results(tab)
   wait(200ms)
   tab.press(key)
   expect tab.count(css("dialog")) == 0 and tab.has_text(css(next_screen), "Miraflores")
@@ -276,7 +252,8 @@ test "a slower time doesn't replace the best" {
   set_time_limit(120s)
   tab = open_game()
   tab.store(:local, "records", `{"best_ticks":{"commute":1830}}`)
-  hurry_to_central(tab)
+  tab.resize(390, 440)
+  hurry_to_results(tab)
   expect text_of(tab, ".verdict").ends_with("Your best is 0:30.5.")
   tab.press("escape")
   wait(1s)
@@ -288,14 +265,14 @@ test "a first run sets the time to beat, and a faster one is praised" {
   tab = open_game()
   tab.resize(390, 440)
   board(tab)
-  wait_for(tab, ".verdict", "Your dignity")
+  wait_for_results(tab)
   expect text_of(tab, ".verdict").ends_with("look up. That's the time to beat.")
   first_time = own_time(tab)
   wait(1s)
   tab.click("All routes")
   expect text_of(tab, "nav em") == "Best {first_time}"
 
-  hurry_to_central(tab)
+  hurry_to_results(tab)
   expect text_of(tab, ".verdict").ends_with("look up. Your best time yet!")
   second_time = own_time(tab)
   wait(1s)
@@ -303,12 +280,11 @@ test "a first run sets the time to beat, and a faster one is praised" {
   expect second_time < first_time and text_of(tab, "nav em") == "Best {second_time}"
 }
 
-fn own_time(tab: BrowserTab) -> Text { text_of(tab, "tr:has(.line-red) > :nth-child(2)") }
-
 test "on a phone either way up, the results show every column without sideways scrolling" {
   set_time_limit(120s)
   tab = open_game()
-  hurry_to_central(tab)
+  tab.resize(390, 440)
+  hurry_to_results(tab)
   for (width, height) in [(390, 800), (640, 360), (320, 568)] {
     tab.resize(width, height)
     expect text_of(tab, "thead th") == "Driver|Time|Bumps|Hail on rivals|Delays caused"
@@ -328,9 +304,7 @@ test "on a phone held sideways, the results open whole, with nothing to scroll" 
   tab.store(:local, "records", `{"best_ticks":{"commute":1830,"gran_poder":5400}}`)
 
   // Gran Poder's results have the longest button, and the longest words for dignity.
-  board(tab, position: each(1, 3))
-  tab.key_down("up")
-  expect becomes_true(3m, () => tab.count(css("dialog")) == 1)
+  hurry_to_results(tab, position: each(1, 3))
   wait(400ms)
   expect_whole(tab, 360)
 }
@@ -357,7 +331,9 @@ test "with storage full, the results say that the time wasn't saved, and the nex
   set_time_limit(120s)
   tab = open_game()
   tab.set_storage_full(true)
-  finish_sideways(tab)
+  tab.resize(640, 360)
+  hurry_to_results(tab)
+  expect_hurried_results(tab)
   wait(1s)
   expect text_of(tab, "dialog .unsaved:has(.chalked)") == unsaved
   for (width, height) in [(568, 320), (640, 360), (390, 800)] {
@@ -379,9 +355,7 @@ test "with storage full, the results say that the time wasn't saved, and the nex
 
   tab.finger_down("Stop", 20.0, 20.0)
   wait(1s)
-  place = tab.attribute(css(".track .player"), "style")
-  wait(1s)
-  expect tab.attribute(css(".track .player"), "style") == place
+  expect not is_moving(tab)
 }
 
 test "with storage full, a run that has no time to save says nothing about saving" {
@@ -389,7 +363,9 @@ test "with storage full, a run that has no time to save says nothing about savin
   tab = open_game()
   tab.store(:local, "records", `{"best_ticks":{"commute":1830}}`)
   tab.set_storage_full(true)
-  finish_sideways(tab)
+  tab.resize(640, 360)
+  hurry_to_results(tab)
+  expect_hurried_results(tab)
   expect text_of(tab, ".verdict").ends_with("Your best is 0:30.5.")
   expect not tab.screen().contains("saved")
 }
@@ -407,9 +383,7 @@ test "the results speak only of their own run's save, whatever failed before" {
     (1, false, "That's the time to beat.", ""),
   ] {
     tab.set_storage_full(is_full)
-    board(tab, position: position)
-    tab.key_down("up")
-    expect becomes_true(3m, () => tab.count(css("dialog")) == 1)
+    hurry_to_results(tab, position: position)
     tab.key_up("up")
     wait(1s)
     expect text_of(tab, ".verdict").ends_with(ending) and text_of(tab, ".unsaved") == words
