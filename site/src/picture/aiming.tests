@@ -3,9 +3,8 @@ import test_tabs { css }
 import ../rules/cabin { Cabin }
 import ../rules/lines { Line, px }
 import ../rules/swing { Tip, tips }
-import ./cabins { below_grip, expect_no_heap_hidden }
 import ./chalk { Point }
-import ./helpers { Replay, marksman }
+import ./helpers { Replay, below_grip, expect_no_heap_hidden, marksman }
 
 with test_tabs
 

@@ -3,7 +3,7 @@ import ../rules/cabin { Controls }
 import ../rules/lines { px }
 import ../rules/race { Race }
 import ./chalk { Point }
-import ./helpers { Replay, autopilot, on_screen }
+import ./helpers { Replay, above_seat, autopilot, below_grip, on_screen }
 
 with test_tabs
 
@@ -35,12 +35,6 @@ fn dots_on(replay: Replay, roof: Point, color: Color) -> Int {
   }
 
   count
-}
-
-// Each stone sinks the grip by 2.5 pixels. The roof is 58 below that, and the floor 120.
-pub fn below_grip(race: Race, line: Line, drop: Int) -> Point {
-  cabin = race.cabin(line)
-  on_screen(race, cabin.x, line.rest_depth(cabin.x) + 250 * cabin.heap.size + drop * px)
 }
 
 fn expect_sag_to_match_heap(replay: Replay, line: Line) {
@@ -134,15 +128,6 @@ test "the cabin, its heap and its sag are drawn to fit the window, clear of the 
   expect_sag_to_match_heap(replay, :red)
 }
 
-// Where a point that's `up` above a seat of a heap is on the canvas. It tilts with the cabin.
-fn above_seat(race: Race, line: Line, seat: Point, up: F64) -> Point {
-  (roof, tilt) = (below_grip(race, line, 58), tilt_of(race.cabin(line)))
-  Point {
-    x: roof.x + seat.x * tilt.cos() - (seat.y - up) * tilt.sin(),
-    y: roof.y + seat.x * tilt.sin() + (seat.y - up) * tilt.cos(),
-  }
-}
-
 // Wherever no other heap is in front, the cabin's color runs just above the heap's top stones. This
 // returns how many of those there are.
 fn expect_rim(replay: Replay, line: Line) -> Int {
@@ -200,24 +185,4 @@ test "whenever cabins bunch, each heap is edged in its cabin's color, however it
       if replay.race.cabin(line).swing.tilt.abs() > 10 * degree { tilted += 1 }
     }
   }
-}
-
-// Every stone of every heap in view can be seen, unless another heap is in front. This returns how
-// many there are.
-pub fn expect_no_heap_hidden(replay: Replay) -> Int {
-  var in_front = List<Point>(), seen = 0
-  for cabin in replay.race.cabins {
-    dots = heap.dots(cabin)
-      .map(((seat, source)) => (above_seat(replay.race, cabin.line, seat, 0.0), source))
-    for (dot, source) in dots {
-      is_covered = in_front.any(it => (it.x - dot.x).hypot(it.y - dot.y) < 12.0)
-      if is_covered or not (5.0 < dot.x < 995.0) { continue }
-      expect replay.shows(dot.x, dot.y, stone_color(source))
-      seen += 1
-    }
-
-    in_front.append(dots.map(it => it.0))
-  }
-
-  seen
 }

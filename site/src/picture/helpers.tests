@@ -1,14 +1,17 @@
 // Plays a race on the page and by the rules alone, so that a test can compare the canvas with what
-// it should show. None of this uses the picture's own geometry.
+// it should show. Places on the canvas are worked out afresh here. Only the shapes of heaps and
+// letters, and a cabin's tilt, come from the picture's own code.
 import test_tabs { BrowserTab, TestColor, css, wait }
 import ../helpers { board, load, open_game, text_of }
 import ../rules/aim
 import ../rules/cabin { Controls, Pace }
-import ../rules/lines { px }
+import ../rules/lines { Line, px }
 import ../rules/pilot
 import ../rules/race { Race }
 import ../rules/routes { Route }
+import ./cabins { stone_color, tilt_of }
 import ./chalk { Color, Point }
+import ./heap
 import ./lettering
 
 pub data Replay {
@@ -104,6 +107,21 @@ pub fn on_screen(race: Race, x: Int, depth: Int) -> Point {
   Point { x: 250.0 + ahead, y: 235.0 + 0.08 * ahead + F64(depth) / 100.0 }
 }
 
+// Each stone sinks the grip by 2.5 pixels. The roof is 58 below that, and the floor 120.
+pub fn below_grip(race: Race, line: Line, drop: Int) -> Point {
+  cabin = race.cabin(line)
+  on_screen(race, cabin.x, line.rest_depth(cabin.x) + 250 * cabin.heap.size + drop * px)
+}
+
+// Where a point that's `up` above a seat of a heap is on the canvas. It tilts with the cabin.
+pub fn above_seat(race: Race, line: Line, seat: Point, up: F64) -> Point {
+  (roof, tilt) = (below_grip(race, line, 58), tilt_of(race.cabin(line)))
+  Point {
+    x: roof.x + seat.x * tilt.cos() - (seat.y - up) * tilt.sin(),
+    y: roof.y + seat.x * tilt.sin() + (seat.y - up) * tilt.cos(),
+  }
+}
+
 // Where a point from `on_screen` goes in this window. The picture is as large as it can be with 700
 // by 860 of it showing. Of any room to spare, 40% goes to the left of the player and 30% above.
 pub fn Replay.in_window(self, point: Point) -> Point {
@@ -193,4 +211,24 @@ fn channels(color: Color) -> List<Int> {
 fn above_slate(color: [Int]) -> List<F64> {
   slate = channels(:slate)
   [0, 1, 2].map(i => F64(color[i] - slate[i]))
+}
+
+// Every stone of every heap in view can be seen, unless another heap is in front. This returns how
+// many there are.
+pub fn expect_no_heap_hidden(replay: Replay) -> Int {
+  var in_front = List<Point>(), seen = 0
+  for cabin in replay.race.cabins {
+    dots = heap.dots(cabin)
+      .map(((seat, source)) => (above_seat(replay.race, cabin.line, seat, 0.0), source))
+    for (dot, source) in dots {
+      is_covered = in_front.any(it => (it.x - dot.x).hypot(it.y - dot.y) < 12.0)
+      if is_covered or not (5.0 < dot.x < 995.0) { continue }
+      expect replay.shows(dot.x, dot.y, stone_color(source))
+      seen += 1
+    }
+
+    in_front.append(dots.map(it => it.0))
+  }
+
+  seen
 }

@@ -4,9 +4,8 @@ import ../rules/helpers as rule_helpers { drop_on_roof, loaded, stones }
 import ../rules/lines { px }
 import ../rules/race { staged }
 import ../rules/routes { Route }
-import ./cabins { below_grip, expect_no_heap_hidden }
 import ./chalk { Color }
-import ./helpers { Replay, autopilot, marksman }
+import ./helpers { Replay, autopilot, below_grip, expect_no_heap_hidden, marksman }
 
 fn wears_sign(replay: Replay, line: Line, color: Color) -> Bool {
   replay.reads("minor", below_grip(replay.race, line, 111), 16.0, color)
