@@ -31,6 +31,8 @@ pub fn Race.linger_through(edit self, leg: Leg, at: Int, plan: [[Controls; 4]]) 
     if @cabins[at].x < leg.storm.to() and controls[at].pace != :stop { controls[at].pace = :linger }
     spec before = self
     _ = @step(controls)
+
+    // A cabin that lingers moves so little in a tick that it can't skip a beat of the storm.
     prove if before.cabins[at].x < leg.storm.to() {
       @cabins[at].is_lingering() and @cabins[at].x <= before.cabins[at].x + Pace.linger.speed
     }
